@@ -1,0 +1,19 @@
+# Notes
+
+## Open questions
+- **What is a letter?** Here it's one Unicode code point, compared exactly as stored. Every letter of Mongolian Cyrillic is one, in composed form (NFC). Case isn't folded, and и followed by a combining breve is two letters, and not й. The index is the catalog's, so the catalog should put its words and its queries in the same form, such as lower-case NFC.
+- **What does "sorted" mean?** Here it's the order of the UTF-8 bytes, as `strcmp` gives, which puts ө and ү after я. An index in Mongolian dictionary order isn't sorted in that sense.
+- **Does a substitution work both ways?** Here it doesn't. "Typed о, meant ө" says nothing about typing ө for о, and the teacher can list both.
+
+## Rules that must always hold
+1. I get exactly the suggestions that checking every word would give. A leap never passes a word that I should have seen.
+2. If what I typed is in the index, it comes first.
+3. A word costs the least that any edits from my query to it cost, at the teacher's prices.
+4. The edits that I'm shown turn my query into the word, and add up to its cost.
+5. An edit is of one whole letter, however many bytes that takes.
+6. If the index answers out of order, I get an error, and no suggestions.
+
+## Other rules
+- Words that cost the same come in the index's order, and the earlier ones are kept if there isn't room for all.
+- Two letters in each other's place are two edits. No letter is edited twice, so substitutions don't chain.
+- No edit is free, since another word could then tie with an exact match.

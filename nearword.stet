@@ -1,0 +1,1 @@
+// Finds near spellings in a sorted word index that it can only seek through.
