@@ -1,0 +1,61 @@
+// What each edit costs: three ordinary prices, and a teacher's table of substitutions.
+
+// The prices of ordinary edits, which turn what was typed into a word. Each has to be at least 1.
+pub data Costs {
+  insert: u32,   // The word has a letter that wasn't typed.
+  delete: u32,   // A letter was typed that the word doesn't have.
+  replace: u32,  // One letter was typed for another, and the table doesn't list the pair.
+}
+
+// An entry in the teacher's table: typing `typed` where the word has `meant` costs `cost`. It says
+// nothing about typing `meant` for `typed`.
+pub data Substitution { typed: Char, meant: Char, cost: u32 }
+
+// Why prices were refused. A number is a position in the table, counted from 0.
+pub type PricesError =
+  | free_edit  // An ordinary edit costs 0, so another word could tie with an exact match.
+  | free_substitution(Size)  // This entry costs 0.
+  | same_letter(Size)  // This entry substitutes a letter for itself.
+  | conflict(Size)  // An earlier entry gives the same substitution another cost.
+
+pub type Price = Int where 1 <= it <= u32.max_value()
+
+// Checked prices, which any number of searches can share.
+pub type Prices {
+  pub readonly insert: Price,
+  pub readonly delete: Price,
+  pub readonly replace: Price,
+  // The teacher's prices, by the letter that was typed and then the one that was meant.
+  pub readonly substitutions: Map<Char, Map<Char, Price>>,
+}
+
+// Checks the prices, and keeps a copy of them.
+export fn Prices.new(costs: Costs, entries: [Substitution]) -> Prices fails PricesError {
+  insert = Price.of(costs.insert) else fail :free_edit
+  delete = Price.of(costs.delete) else fail :free_edit
+  replace = Price.of(costs.replace) else fail :free_edit
+
+  var prices = Prices { insert, delete, replace, substitutions: Map() }
+  for at, entry in entries {
+    price = Price.of(entry.cost) else fail :free_substitution(at)
+    if entry.typed == entry.meant { fail :same_letter(at) }
+    if prices.listed(entry.typed, entry.meant) is some(earlier) and earlier != price {
+      fail :conflict(at)
+    }
+
+    prices.substitutions.get_or_insert(entry.typed, Map()).put(entry.meant, price)
+  }
+
+  prices
+}
+
+// Returns the teacher's price for a substitution, if the table has it.
+pub fn Prices.listed(self, typed: Char, meant: Char) -> Price? {
+  options = try @substitutions.get(typed)
+  try options.get(meant)
+}
+
+// Returns the cost of typing one letter where the word has another, or 0 if they're the same.
+pub fn Prices.of_typing(self, typed: Char, meant: Char) -> Int {
+  if typed == meant { 0 } else { @listed(typed, meant) else @replace }
+}

@@ -1,0 +1,35 @@
+const costs = Costs { insert: 10, delete: 10, replace: 10 }
+
+fn entry(typed: Char, meant: Char, cost: u32) -> Substitution {
+  Substitution { typed, meant, cost }
+}
+
+test "a substitution has the teacher's price, in one direction" {
+  prices = Prices.new(costs, [entry('о', 'ө', 2), entry('у', 'ү', 3), entry('у', 'ө', 4)])
+  expect prices.of_typing('о', 'ө') == 2
+  expect prices.of_typing('у', 'ү') == 3
+  expect prices.of_typing('у', 'ө') == 4
+  expect prices.of_typing('ө', 'о') == 10
+  expect prices.of_typing('о', 'ү') == 10
+  expect prices.of_typing('о', 'о') == 0
+}
+
+test "the teacher's price holds even if it's above the ordinary one" {
+  expect Prices.new(costs, [entry('а', 'я', 15)]).of_typing('а', 'я') == 15
+}
+
+test "no edit is free" {
+  expect Prices.new(Costs { ..costs, insert: 0 }, []) fails :free_edit
+  expect Prices.new(Costs { ..costs, delete: 0 }, []) fails :free_edit
+  expect Prices.new(Costs { ..costs, replace: 0 }, []) fails :free_edit
+  expect Prices.new(costs, [entry('о', 'ө', 2), entry('у', 'ү', 0)]) fails :free_substitution(1)
+}
+
+test "a letter can't be substituted for itself" {
+  expect Prices.new(costs, [entry('о', 'о', 2)]) fails :same_letter(0)
+}
+
+test "an entry may be repeated, but not with another cost" {
+  expect Prices.new(costs, [entry('о', 'ө', 2), entry('о', 'ө', 2)]) succeeds
+  expect Prices.new(costs, [entry('о', 'ө', 2), entry('о', 'ө', 3)]) fails :conflict(1)
+}
