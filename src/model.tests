@@ -1,0 +1,83 @@
+// A slow, plain model of the search, and small worlds to compare the two in. The model calls none
+// of the library's code.
+
+import ./prices { Costs, Prices, Substitution }
+
+// A few letters, so that words often overlap. They take from one to four bytes, and include the
+// first and last of all, and those on each side of the gap that UTF-16 leaves in Unicode.
+pub table Letter | char: Char {
+  o              | 'о'
+  barred_o       | 'ө'
+  p              | 'п'
+  lowest         | '\u{1}'
+  before_gap     | '\u{d7ff}'
+  after_gap      | '\u{e000}'
+  highest        | '\u{10ffff}'
+}
+
+pub type Word = List<Letter> where it.size <= 6
+pub type SmallCost = u32 where 1 <= it <= 4
+pub type SmallLimit = u32 where it <= 12
+
+pub fn letters_of(word: [Letter]) -> List<Char> { word.map(letter => letter.char) }
+
+// What a teacher gives the library.
+pub data Teacher { costs: Costs, entries: List<Substitution> }
+
+// Generated parts of a Teacher.
+pub data AnyTeacher {
+  insert: SmallCost,
+  delete: SmallCost,
+  replace: SmallCost,
+  entries: List<(Letter, Letter, SmallCost)>,
+}
+
+// Leaves out the entries that `Prices.new` refuses, which have tests of their own.
+pub fn AnyTeacher.teacher(self) -> Teacher {
+  var entries = List<Substitution>()
+  for (typed, meant, cost) in @entries {
+    is_repeat = entries.any(entry => entry.typed == typed.char and entry.meant == meant.char)
+    if typed == meant or is_repeat { continue }
+    entries.push(Substitution { typed: typed.char, meant: meant.char, cost })
+  }
+
+  Teacher { costs: Costs { insert: @insert, delete: @delete, replace: @replace }, entries }
+}
+
+// A keyboard without Ө and Ү.
+pub fn school() -> Teacher {
+  Teacher {
+    costs: Costs { insert: 10, delete: 10, replace: 10 },
+    entries: [
+      Substitution { typed: 'о', meant: 'ө', cost: 2 },
+      Substitution { typed: 'у', meant: 'ү', cost: 2 },
+    ],
+  }
+}
+
+pub fn Teacher.prices(self) -> Prices { Prices.new(@costs, @entries) }
+
+pub fn Teacher.charge(self, typed: Char, meant: Char) -> Int {
+  if typed == meant { return 0 }
+  entry = @entries.first_where(entry => entry.typed == typed and entry.meant == meant)
+  entry?.cost else @costs.replace
+}
+
+// Fills in the whole table. Unlike the library, it works from the ends of the words.
+pub fn Teacher.cost(self, query: [Char], word: [Char]) -> Int {
+  var rest = List.filled(query.size + 1, List.filled(word.size + 1, 0))
+  for i in reverse 0..=query.size {
+    for j in reverse 0..=word.size {
+      var ways = List<Int>()
+      if i < query.size { ways.push(rest[i + 1][j] + @costs.delete) }
+      if j < word.size { ways.push(rest[i][j + 1] + @costs.insert) }
+      if i < query.size and j < word.size {
+        ways.push(rest[i + 1][j + 1] + @charge(query[i], word[j]))
+      }
+
+      if ways.min() is some(least) { rest[i][j] = least }
+    }
+  }
+
+  rest[0][0]
+}
