@@ -81,3 +81,22 @@ pub fn Teacher.cost(self, query: [Char], word: [Char]) -> Int {
 
   rest[0][0]
 }
+
+pub fn spelled(word: [Letter]) -> Text { word.map(letter => "{letter.char}").join("") }
+
+// Checks every word, and returns the closest with their costs.
+pub fn Teacher.closest(
+  self,
+  query: Str,
+  words: [Text],
+  max_cost: Int,
+  count: Size,
+) -> List<(Text, Int)> {
+  var near = List<(Int, Text)>()
+  for word in words {
+    cost = @cost(query.char_list(), word.char_list())
+    if cost <= max_cost { near.push_unique((cost, word)) }
+  }
+
+  near.sorted().first_items(count).map(((cost, word)) => (word, cost))
+}

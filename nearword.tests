@@ -1,0 +1,90 @@
+import ./src/index { OutOfOrder }
+import ./src/model { AnyTeacher, SmallLimit, Word, school, spelled }
+
+type Few = u32 where it <= 6
+
+const generous = Limits { max_cost: 20, max_suggestions: 10 }
+
+const catalog: List<Text> = [
+  "аав", "нам", "ном", "номын", "нум", "ол", "уул", "уур", "үүл", "үүр", "өвс", "өвөл",
+]
+
+// An honest index, if the words are sorted.
+fn first_from(words: [Text], key: Str) -> Answer {
+  word = words.first_where(word => word >= key) else return :end
+  :word(copy word.bytes)
+}
+
+fn words_and_costs(suggestions: [Suggestion]) -> List<(Text, Int)> {
+  suggestions.map(suggestion => (suggestion.word, Int(suggestion.cost)))
+}
+
+fn look_up(query: [u8], limits: Limits = generous) -> List<(Text, Int)> {
+  words_and_costs(search(school().prices(), query, limits, key => first_from(catalog, key)))
+}
+
+expect catalog.is_sorted()
+
+test "a word is found from a keyboard without Ө and Ү" {
+  expect look_up("овол") == [("өвөл", 4), ("ол", 20)]
+  expect look_up("ууx", Limits { ..generous, max_cost: 14 })
+    == [("уул", 10), ("уур", 10), ("үүл", 14), ("үүр", 14)]
+}
+
+test "an exact match comes first, ahead of earlier words" {
+  expect look_up("нум", Limits { ..generous, max_cost: 10 })
+    == [("нум", 0), ("нам", 10), ("ном", 10)]
+  expect look_up("нум", Limits { ..generous, max_suggestions: 1 }) == [("нум", 0)]
+}
+
+test "limits of zero and of the most there can be" {
+  expect look_up("уул", Limits { ..generous, max_cost: 0 }) == [("уул", 0)]
+  expect look_up("уул", Limits { ..generous, max_suggestions: 0 }) == []
+
+  all = Limits { max_cost: u32.max_value(), max_suggestions: u32.max_value() }
+  expect look_up("уул", all).size == catalog.size
+}
+
+test "an empty query finds the short words" { expect look_up("") == [("ол", 20)] }
+
+test "the results are those that checking every word gives" (
+  any_teacher: AnyTeacher,
+  query: Word,
+  listed: List<Word>,
+  max_cost: SmallLimit,
+  count: Few,
+) {
+  teacher = any_teacher.teacher()
+  words = listed.map(spelled).sorted()
+  limits = Limits { max_cost, max_suggestions: count }
+  found = search(teacher.prices(), spelled(query), limits, key => first_from(words, key))
+  expect words_and_costs(found) == teacher.closest(spelled(query), words, max_cost, count)
+}
+
+// Searches an index that gives these answers in turn, whatever it's asked.
+fn search_scripted(answers: [Answer]) -> List<Suggestion> {
+  var asked = 0
+  search(school().prices(), "ном", generous, _ => {
+    asked += 1
+    answers[asked - 1]
+  })
+}
+
+fn said(word: [u8]) -> Answer { :word(copy word) }
+
+test "an index that goes back, or repeats itself, stops the search" {
+  again = each("нам", "ном")
+  report = OutOfOrder { key: "ном\u{1}", word: copy again.bytes }
+  expect search_scripted([said("ном"), said(again)]) fails :out_of_order(report)
+}
+
+test "an index that can't be read stops the search, even after a match" {
+  expect search_scripted([said("ном"), :unreadable]) fails :unreadable_index
+}
+
+test "a query or a word has to be text" {
+  // These are "ном" in Windows-1251, half of a letter, and a letter with a zero byte after it.
+  bytes: List<u8> = each([0xed, 0xee, 0xec], [0xd0], [0xd0, 0xbd, 0])
+  expect look_up(bytes) fails :bad_query
+  expect search_scripted([said(bytes)]) fails :bad_word(bytes)
+}

@@ -1,0 +1,45 @@
+// The edge between the caller's bytes and the search's letters. Nothing that the index says is
+// trusted until it has been checked here.
+
+// What the index says when it's asked for the first word at or after a key.
+pub type Answer =
+  | word(List<u8>)  // Leave its capacity 0. It only has to last until the index is asked again.
+  | end             // Every word is before the key.
+  | unreadable      // The index couldn't look, as when a disk fails.
+
+// The index was asked for a word at or after `key`, and gave one that's before it.
+pub data OutOfOrder { key: Text, word: List<u8> }
+
+// Why a search stopped with no suggestions.
+pub type SearchError =
+  | bad_query           // The query isn't UTF-8, or has a zero byte.
+  | bad_word(List<u8>)  // The index gave this word, which isn't UTF-8, or has a zero byte.
+  | out_of_order(OutOfOrder)
+  | unreadable_index  // The index answered `unreadable`.
+
+// Returns the letters of a word or a query, or none if it isn't text. A zero byte is refused so
+// that no key ever needs one, which would make C's string functions see a different key.
+pub fn letters_in(bytes: [u8]) -> List<Char>? {
+  if bytes.has(0) { return none }
+  text = try bytes.utf8()
+  text.char_list()
+}
+
+pub fn text_of(letters: [Char]) -> Text {
+  var text = ""
+  for letter in letters { text.push_char(letter) }
+  text
+}
+
+// Returns the letters of the word that the index gave for `key`, or none at the index's end.
+pub fn check_answer(key: Str, answer: Answer) -> List<Char>? fails SearchError {
+  match answer {
+    :end => none
+    :unreadable => fail :unreadable_index
+    :word(word) => {
+      if word.less(key) { fail :out_of_order(OutOfOrder { key, word }) }
+      letters = letters_in(word) else fail :bad_word(word)
+      letters
+    }
+  }
+}
