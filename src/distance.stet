@@ -32,7 +32,7 @@ pub fn Row.start(prices: Prices, query: [Char], limit: Limit) -> Row {
   var cells = List<Cell>(), cost = 0
   while cells.size <= query.size and cost <= limit {
     cells.push(cost)
-    cost += prices.delete
+    cost += prices.deletion
   }
 
   Row { first: 0, cells }
@@ -43,10 +43,10 @@ pub fn Row.start(prices: Prices, query: [Char], limit: Limit) -> Row {
 pub fn Row.next(self, prices: Prices, query: [Char], letter: Char, limit: Limit) -> Row {
   var row = Row { first: @first, cells: [] }
   for column in @first..query.size + 1 {
-    var cost = @cost(column) + prices.insert
+    var cost = @cost(column) + prices.insertion
     if column > 0 {
       cost = min(cost, @cost(column - 1) + prices.of_typing(query[column - 1], letter))
-      cost = min(cost, row.cost(column - 1) + prices.delete)
+      cost = min(cost, row.cost(column - 1) + prices.deletion)
     }
 
     if cost <= limit {

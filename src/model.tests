@@ -26,9 +26,9 @@ pub data Teacher { costs: Costs, entries: List<Substitution> }
 
 // Generated parts of a Teacher.
 pub data AnyTeacher {
-  insert: SmallCost,
-  delete: SmallCost,
-  replace: SmallCost,
+  insertion: SmallCost,
+  deletion: SmallCost,
+  replacement: SmallCost,
   entries: List<(Letter, Letter, SmallCost)>,
 }
 
@@ -41,13 +41,16 @@ pub fn AnyTeacher.teacher(self) -> Teacher {
     entries.push(Substitution { typed: typed.char, meant: meant.char, cost })
   }
 
-  Teacher { costs: Costs { insert: @insert, delete: @delete, replace: @replace }, entries }
+  Teacher {
+    costs: Costs { insertion: @insertion, deletion: @deletion, replacement: @replacement },
+    entries,
+  }
 }
 
 // A keyboard without Ө and Ү.
 pub fn school() -> Teacher {
   Teacher {
-    costs: Costs { insert: 10, delete: 10, replace: 10 },
+    costs: Costs { insertion: 10, deletion: 10, replacement: 10 },
     entries: [
       Substitution { typed: 'о', meant: 'ө', cost: 2 },
       Substitution { typed: 'у', meant: 'ү', cost: 2 },
@@ -60,7 +63,7 @@ pub fn Teacher.prices(self) -> Prices { Prices.new(@costs, @entries) }
 pub fn Teacher.charge(self, typed: Char, meant: Char) -> Int {
   if typed == meant { return 0 }
   entry = @entries.first_where(entry => entry.typed == typed and entry.meant == meant)
-  entry?.cost else @costs.replace
+  entry?.cost else @costs.replacement
 }
 
 // Fills in the whole table. Unlike the library, it works from the ends of the words.
@@ -69,8 +72,8 @@ pub fn Teacher.cost(self, query: [Char], word: [Char]) -> Int {
   for i in reverse 0..=query.size {
     for j in reverse 0..=word.size {
       var ways = List<Int>()
-      if i < query.size { ways.push(rest[i + 1][j] + @costs.delete) }
-      if j < word.size { ways.push(rest[i][j + 1] + @costs.insert) }
+      if i < query.size { ways.push(rest[i + 1][j] + @costs.deletion) }
+      if j < word.size { ways.push(rest[i][j + 1] + @costs.insertion) }
       if i < query.size and j < word.size {
         ways.push(rest[i + 1][j + 1] + @charge(query[i], word[j]))
       }

@@ -2,9 +2,9 @@
 
 // The prices of ordinary edits, which turn what was typed into a word. Each has to be at least 1.
 pub data Costs {
-  insert: u32,   // The word has a letter that wasn't typed.
-  delete: u32,   // A letter was typed that the word doesn't have.
-  replace: u32,  // One letter was typed for another, and the table doesn't list the pair.
+  insertion: u32,    // The word has a letter that wasn't typed.
+  deletion: u32,     // A letter was typed that the word doesn't have.
+  replacement: u32,  // One letter was typed for another, and the table doesn't list the pair.
 }
 
 // An entry in the teacher's table: typing `typed` where the word has `meant` costs `cost`. It says
@@ -22,20 +22,20 @@ pub type Price = Int where 1 <= it <= u32.max_value()
 
 // Checked prices, which any number of searches can share.
 pub type Prices {
-  pub readonly insert: Price,
-  pub readonly delete: Price,
-  pub readonly replace: Price,
+  pub readonly insertion: Price,
+  pub readonly deletion: Price,
+  pub readonly replacement: Price,
   // The teacher's prices, by the letter that was typed and then the one that was meant.
   pub readonly substitutions: Map<Char, Map<Char, Price>>,
 }
 
 // Checks the prices, and keeps a copy of them.
 export fn Prices.new(costs: Costs, entries: [Substitution]) -> Prices fails PricesError {
-  insert = Price.of(costs.insert) else fail :free_edit
-  delete = Price.of(costs.delete) else fail :free_edit
-  replace = Price.of(costs.replace) else fail :free_edit
+  insertion = Price.of(costs.insertion) else fail :free_edit
+  deletion = Price.of(costs.deletion) else fail :free_edit
+  replacement = Price.of(costs.replacement) else fail :free_edit
 
-  var prices = Prices { insert, delete, replace, substitutions: Map() }
+  var prices = Prices { insertion, deletion, replacement, substitutions: Map() }
   for at, entry in entries {
     price = Price.of(entry.cost) else fail :free_substitution(at)
     if entry.typed == entry.meant { fail :same_letter(at) }
@@ -57,5 +57,5 @@ pub fn Prices.listed(self, typed: Char, meant: Char) -> Price? {
 
 // Returns the cost of typing one letter where the word has another, or 0 if they're the same.
 pub fn Prices.of_typing(self, typed: Char, meant: Char) -> Int {
-  if typed == meant { 0 } else { @listed(typed, meant) else @replace }
+  if typed == meant { 0 } else { @listed(typed, meant) else @replacement }
 }

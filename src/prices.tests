@@ -1,4 +1,4 @@
-const costs = Costs { insert: 10, delete: 10, replace: 10 }
+const costs = Costs { insertion: 10, deletion: 10, replacement: 10 }
 
 fn entry(typed: Char, meant: Char, cost: u32) -> Substitution {
   Substitution { typed, meant, cost }
@@ -19,9 +19,9 @@ test "the teacher's price holds even if it's above the ordinary one" {
 }
 
 test "no edit is free" {
-  expect Prices.new(Costs { ..costs, insert: 0 }, []) fails :free_edit
-  expect Prices.new(Costs { ..costs, delete: 0 }, []) fails :free_edit
-  expect Prices.new(Costs { ..costs, replace: 0 }, []) fails :free_edit
+  expect Prices.new(Costs { ..costs, insertion: 0 }, []) fails :free_edit
+  expect Prices.new(Costs { ..costs, deletion: 0 }, []) fails :free_edit
+  expect Prices.new(Costs { ..costs, replacement: 0 }, []) fails :free_edit
   expect Prices.new(costs, [entry('о', 'ө', 2), entry('у', 'ү', 0)]) fails :free_substitution(1)
 }
 
