@@ -1,0 +1,161 @@
+// A small catalog program, which looks words up with nearword.
+//
+//     catalog WORDS TABLE QUERY...
+//
+// WORDS has a word on each line. TABLE is the teacher's, and each of its lines has the letter that's
+// typed, the letter that's meant, and a cost.
+#define _POSIX_C_SOURCE 200809L
+#include <inttypes.h>
+#include <locale.h>
+#include <stdio.h>
+#include <stdlib.h>
+#include <string.h>
+#include <wchar.h>
+#include "nearword.h"
+
+static const nearword_Costs costs = {.insertion = 10, .deletion = 10, .replacement = 10};
+static const nearword_Limits limits = {.max_cost = 14, .max_suggestions = 3};
+
+typedef struct { char **at; size_t count; } Lines;
+
+// The index: finds the first word at or after `key`, by binary search.
+static nearword_Answer seek(void *context, nearword_Str key) {
+  const Lines *words = context;
+  size_t low = 0, high = words->count;
+  while (low < high) {
+    size_t middle = low + (high - low) / 2;
+    if (strncmp(words->at[middle], key.data, key.size) < 0) low = middle + 1;
+    else high = middle;
+  }
+
+  if (low == words->count) return (nearword_Answer){.kind = nearword_Answer_end};
+  char *word = words->at[low];
+  return (nearword_Answer){
+    .kind = nearword_Answer_word,
+    .word = {.data = (uint8_t *)word, .size = strlen(word), .capacity = 0},
+  };
+}
+
+static void print_suggestion(const nearword_Suggestion *suggestion) {
+  printf("  %.*s (%" PRIu32 ")\n", (int)suggestion->word.size, suggestion->word.data, suggestion->cost);
+}
+
+static void print_error(const nearword_SearchError *error) {
+  switch (error->kind) {
+  case nearword_SearchError_bad_query: fputs("The query isn't UTF-8.\n", stderr); break;
+  case nearword_SearchError_bad_word: fputs("A word in the index isn't UTF-8.\n", stderr); break;
+  case nearword_SearchError_unreadable_index: fputs("The index can't be read.\n", stderr); break;
+  case nearword_SearchError_out_of_order:
+    fprintf(stderr, "The index is out of order at %.*s.\n", (int)error->out_of_order.word.size,
+            (const char *)error->out_of_order.word.data);
+    break;
+  }
+}
+
+static bool look_up(const nearword_Prices *prices, Lines *words, const char *query) {
+  nearword_Bytes typed = {.data = (const uint8_t *)query, .size = strlen(query)};
+  nearword_SuggestionListOrSearchError found = nearword_search(prices, typed, &limits, seek, words);
+  if (found.kind == nearword_SuggestionListOrSearchError_failed) {
+    print_error(&found.failed);
+    nearword_drop_SearchError(&found.failed);
+    return false;
+  }
+
+  printf("%s\n", query);
+  if (found.ok.size == 0) puts("  nothing is near");
+  for (size_t i = 0; i < found.ok.size; i++) print_suggestion(&found.ok.data[i]);
+  nearword_drop_SuggestionList(&found.ok);
+  return true;
+}
+
+static _Noreturn void give_up(const char *what) {
+  perror(what);
+  exit(1);
+}
+
+// Returns the lines of a file that aren't empty.
+static Lines read_lines(const char *path) {
+  FILE *file = fopen(path, "r");
+  if (!file) give_up(path);
+
+  Lines lines = {0};
+  char *line = NULL;
+  size_t line_room = 0, room = 0;
+  while (getline(&line, &line_room, file) >= 0) {
+    line[strcspn(line, "\r\n")] = '\0';
+    if (!*line) continue;
+    if (lines.count == room) lines.at = realloc(lines.at, (room = room * 2 + 16) * sizeof *lines.at);
+    if (!lines.at || !(lines.at[lines.count++] = strdup(line))) give_up(path);
+  }
+
+  if (!feof(file)) give_up(path);
+  free(line);
+  fclose(file);
+  return lines;
+}
+
+static void free_lines(Lines *lines) {
+  for (size_t i = 0; i < lines->count; i++) free(lines->at[i]);
+  free(lines->at);
+}
+
+static int compare_words(const void *a, const void *b) { return strcmp(*(char *const *)a, *(char *const *)b); }
+
+static bool parse_substitution(const char *line, nearword_Substitution *entry) {
+  wchar_t typed[2], meant[2];
+  char digits[12], extra;
+  if (sscanf(line, " %1ls%*[ \t]%1ls%*[ \t]%11[0-9] %c", typed, meant, digits, &extra) != 3) return false;
+
+  unsigned long long cost = strtoull(digits, NULL, 10);
+  *entry = (nearword_Substitution){.typed = typed[0], .meant = meant[0], .cost = (uint32_t)cost};
+  return cost <= UINT32_MAX && entry->typed <= 0x10ffff && entry->meant <= 0x10ffff;
+}
+
+static _Noreturn void refuse_line(const char *line, const char *why) {
+  fprintf(stderr, "The table's line \"%s\" %s.\n", line, why);
+  exit(1);
+}
+
+static nearword_Prices read_prices(const char *path) {
+  Lines lines = read_lines(path);
+  nearword_Substitution *table = calloc(lines.count + 1, sizeof *table);
+  if (!table) give_up(path);
+  for (size_t i = 0; i < lines.count; i++) {
+    if (!parse_substitution(lines.at[i], &table[i])) refuse_line(lines.at[i], "isn't two letters and a cost");
+  }
+
+  nearword_PricesOrPricesError made = nearword_Prices_new(&costs, (nearword_SubstitutionSlice){table, lines.count});
+  if (made.kind == nearword_PricesOrPricesError_failed) {
+    switch (made.failed.kind) {
+    case nearword_PricesError_free_substitution: refuse_line(lines.at[made.failed.free_substitution], "costs nothing");
+    case nearword_PricesError_same_letter: refuse_line(lines.at[made.failed.same_letter], "has one letter twice");
+    case nearword_PricesError_conflict: refuse_line(lines.at[made.failed.conflict], "contradicts an earlier one");
+    default: abort();  // None of `costs` is 0.
+    }
+  }
+
+  free(table);
+  free_lines(&lines);
+  return made.ok;
+}
+
+int main(int argc, char **argv) {
+  if (argc < 4) {
+    fputs("usage: catalog WORDS TABLE QUERY...\n", stderr);
+    return 2;
+  }
+
+  // In this locale, a wchar_t is a Unicode code point, which is how nearword gives a letter.
+  if (!setlocale(LC_CTYPE, "C.UTF-8")) give_up("the locale C.UTF-8");
+
+  nearword_Prices prices = read_prices(argv[2]);
+  Lines words = read_lines(argv[1]);
+  if (words.count > 0) qsort(words.at, words.count, sizeof *words.at, compare_words);
+
+  bool is_ok = true;
+  for (int i = 3; i < argc && is_ok; i++) is_ok = look_up(&prices, &words, argv[i]);
+
+  free_lines(&words);
+  nearword_drop_Prices(&prices);
+  return is_ok ? 0 : 1;
+}

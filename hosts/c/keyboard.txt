@@ -1,0 +1,4 @@
+о ө 2
+у ү 2
+у ө 4
+v ү 1

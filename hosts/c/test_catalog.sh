@@ -1,0 +1,55 @@
+# Runs the catalog program that's named by $1, and compares all that it prints.
+set -eu
+
+catalog=$1
+here=$(dirname "$0")
+scratch=$(mktemp -d)
+trap 'rm -r "$scratch"' EXIT
+
+# Takes the exit code and the catalog's arguments, and reads what it should print.
+expect() {
+  wanted=$1
+  shift
+  code=0
+  "$catalog" "$@" > "$scratch/printed" 2>&1 || code=$?
+  diff -u - "$scratch/printed"
+  [ "$code" = "$wanted" ] || { echo "$*: exited with $code, and not $wanted"; exit 1; }
+}
+
+expect 0 "$here/words.txt" "$here/keyboard.txt" овол уул сургуль хvvхэд компьютер <<END
+овол
+  өвөл (4)
+  өвөө (14)
+уул
+  уул (0)
+  үүл (4)
+  уур (10)
+сургуль
+  сургууль (10)
+хvvхэд
+  хүүхэд (2)
+компьютер
+  nothing is near
+END
+
+expect 1 "$here/words.txt" "$here/keyboard.txt" "$(printf '\355\356\354')" <<END
+The query isn't UTF-8.
+END
+
+printf '\320\n' > "$scratch/words"
+expect 1 "$scratch/words" "$here/keyboard.txt" ном <<END
+A word in the index isn't UTF-8.
+END
+
+# Takes a line to add to the teacher's table, and why it's refused.
+expect_refusal() {
+  printf 'о ө 2\n%s\n' "$1" > "$scratch/table"
+  echo "The table's line \"$1\" $2." | expect 1 "$here/words.txt" "$scratch/table" ном
+}
+
+expect_refusal 'у ү 0' "costs nothing"
+expect_refusal 'у у 2' "has one letter twice"
+expect_refusal 'о ө 3' "contradicts an earlier one"
+expect_refusal 'уу ү 2' "isn't two letters and a cost"
+expect_refusal 'у ү -1' "isn't two letters and a cost"
+expect_refusal 'у ү 4294967296' "isn't two letters and a cost"

@@ -1,0 +1,14 @@
+#!/bin/sh
+# Builds the library for C, and tests it from there. It runs in the package's folder.
+set -eu
+
+stet build --lib c nearword.stet -o dist/c
+cc -O2 -c dist/c/nearword_rt.c -o dist/nearword_rt.o
+
+compile() {
+  cc -O2 -Wall -Wextra -Werror -iquote dist/c "hosts/c/$1.c" dist/nearword_rt.o dist/c/libnearword.a \
+    -pthread -o "dist/$1"
+}
+
+compile catalog
+sh hosts/c/test_catalog.sh dist/catalog
