@@ -30,7 +30,8 @@ export fn search(
   var trail = Trail.new(prices, typed, shortlist.limit()), key = ""
   while check_answer(key, seek(key)) is some(word) {
     shortlist.offer(word, trail.move_to(prices, word, shortlist.limit()))
-    key = text_of(word) + "\u{1}"
+    next = trail.leap(prices, word, shortlist.limit()) else break
+    key = text_of(next)
   }
 
   shortlist.best_first().map(found => Suggestion { word: text_of(found.word), cost: found.cost })

@@ -1,5 +1,5 @@
 import ./src/index { OutOfOrder }
-import ./src/model { AnyTeacher, SmallLimit, Word, school, spelled }
+import ./src/model { AnyTeacher, Letter, SmallLimit, Word, school, spelled }
 
 type Few = u32 where it <= 6
 
@@ -8,6 +8,19 @@ const generous = Limits { max_cost: 20, max_suggestions: 10 }
 const catalog: List<Text> = [
   "аав", "нам", "ном", "номын", "нум", "ол", "уул", "уур", "үүл", "үүр", "өвс", "өвөл",
 ]
+
+type ShortWord = List<Letter> where it.size <= 4
+
+fn words_up_to(size: Size) -> List<Text> {
+  var words: List<Text> = [""]
+  for _ in 0..size {
+    words = [""] + Letter.all.flat_map(letter => words.map(rest => "{letter.char}{rest}"))
+  }
+
+  words.sorted()
+}
+
+const crowded = words_up_to(3)
 
 // An honest index, if the words are sorted.
 fn first_from(words: [Text], key: Str) -> Answer {
@@ -59,6 +72,39 @@ test "the results are those that checking every word gives" (
   limits = Limits { max_cost, max_suggestions: count }
   found = search(teacher.prices(), spelled(query), limits, key => first_from(words, key))
   expect words_and_costs(found) == teacher.closest(spelled(query), words, max_cost, count)
+}
+
+// Random words are seldom near a query. Here the index has every word of up to three letters.
+test "no leap passes a near word in a crowded index" (
+  any_teacher: AnyTeacher,
+  query: ShortWord,
+  max_cost: Few,
+  count: u8,
+) {
+  teacher = any_teacher.teacher()
+  limits = Limits { max_cost, max_suggestions: count }
+  found = search(teacher.prices(), spelled(query), limits, key => first_from(crowded, key))
+  expect words_and_costs(found) == teacher.closest(spelled(query), crowded, max_cost, count)
+}
+
+fn keys_asked(query: Str, limits: Limits) -> List<Text> {
+  var keys = List<Text>()
+  _ = search(school().prices(), query, limits, key => {
+    keys.push(key)
+    first_from(catalog, key)
+  })
+
+  keys
+}
+
+test "it leaps to the letters that can still match" {
+  // The answers are аав, уул and үүл, so уур and үүр are never seen.
+  expect keys_asked("уул", Limits { ..generous, max_cost: 4 }) == ["", "у", "уү"]
+}
+
+test "it stops once no later word could get in" {
+  // The answers are аав, then нам, after which an ordinary edit is too dear, and then ном.
+  expect keys_asked("ном", Limits { ..generous, max_suggestions: 1 }) == ["", "аам", "но"]
 }
 
 // Searches an index that gives these answers in turn, whatever it's asked.

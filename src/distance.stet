@@ -63,3 +63,37 @@ pub fn Row.next(self, prices: Prices, query: [Char], letter: Char, limit: Limit)
   while row.cells.last() == too_far { _ = row.cells.pop() }
   row
 }
+
+// Returns a letter above `passed` to try after this row's prefix, such that all the letters between
+// the two are hopeless there. Returns none if every letter above `passed` is.
+pub fn Row.next_letter(self, prices: Prices, query: [Char], passed: Char, limit: Limit) -> Char? {
+  var lowest: Char? = none
+  for at, cost in @cells {
+    spare = limit - cost
+    if prices.insertion <= spare { return letter_after(passed) }
+
+    column = @first + at
+    if spare < 0 or column >= query.size { continue }
+    if prices.replacement <= spare { return letter_after(passed) }
+
+    // There's too little to spare for an ordinary edit, which leaves the letter that was typed, and
+    // the teacher's substitutions for it.
+    typed = query[column]
+    if typed > passed { lowest = lower_of(lowest, typed) }
+    options = prices.substitutions.get(typed) else continue
+    for meant, price in options {
+      if meant > passed and price <= spare { lowest = lower_of(lowest, meant) }
+    }
+  }
+
+  lowest
+}
+
+fn lower_of(lowest: Char?, letter: Char) -> Char {
+  if lowest is some(other) and other < letter { other } else { letter }
+}
+
+// Returns the next code point, stepping over the surrogates, which UTF-8 can't hold.
+fn letter_after(letter: Char) -> Char? {
+  if letter == '\u{d7ff}' { '\u{e000}' } else { Char.of(u32(letter) + 1) }
+}

@@ -27,6 +27,22 @@ pub fn Trail.move_to(edit self, prices: Prices, word: [Char], limit: Limit) -> C
   @rows[depth].cost(@query.size)
 }
 
+// Returns the key to seek next, having moved to `word`. It's after that word, and nothing between
+// the two is within the limit. Returns none if nothing after the word is.
+//
+// The key keeps as much of the word as it can, and then has one higher letter.
+pub fn Trail.leap(self, prices: Prices, word: [Char], limit: Limit) -> List<Char>? {
+  for depth, row in reverse @rows {
+    // Any letter may follow the whole word. None is 0, so that stands for the word's end.
+    passed = if depth < word.size { word[depth] } else { '\0' }
+    if row.next_letter(prices, @query, passed, limit) is some(letter) {
+      return word[..depth] + [letter]
+    }
+  }
+
+  none
+}
+
 fn shared_prefix_size(a: [Char], b: [Char]) -> Size {
   var size: Size = 0
   while size < a.size and size < b.size and a[size] == b[size] { size += 1 }
