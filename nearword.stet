@@ -1,5 +1,6 @@
 // Finds near spellings in a sorted word index that it can only seek through.
 
+import ./src/edits { Edit, edits_between }
 import ./src/index { Answer, SearchError, check_answer, letters_in, text_of }
 import ./src/prices { Prices }
 import ./src/shortlist { Shortlist }
@@ -11,8 +12,9 @@ pub data Limits {
   max_suggestions: u32,
 }
 
-// A word of the index that's near the query.
-pub data Suggestion { word: Text, cost: u32 }
+// A word of the index that's near the query. Its edits turn the query into it, from left to right,
+// and add up to its cost.
+pub data Suggestion { word: Text, cost: u32, edits: List<Edit> }
 
 // Returns the index's closest words to `query`, cheapest first, and in the index's order if they
 // tie. Only the query itself costs 0, so it comes first if the index has it.
@@ -34,5 +36,9 @@ export fn search(
     key = text_of(next)
   }
 
-  shortlist.best_first().map(found => Suggestion { word: text_of(found.word), cost: found.cost })
+  shortlist.best_first().map(found => Suggestion {
+    word: text_of(found.word),
+    cost: found.cost,
+    edits: edits_between(prices, typed, found.word, found.cost),
+  })
 }

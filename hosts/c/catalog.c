@@ -36,8 +36,24 @@ static nearword_Answer seek(void *context, nearword_Str key) {
   };
 }
 
+static void print_edit(const nearword_Edit *edit) {
+  const nearword_Change *change = &edit->change;
+  printf("    letter %" PRId64 ": ", edit->at + 1);
+  switch (change->kind) {
+  case nearword_Change_inserted: printf("insert %lc", change->inserted); break;
+  case nearword_Change_deleted: printf("delete %lc", change->deleted); break;
+  case nearword_Change_replaced: printf("%lc -> %lc", change->replaced.typed, change->replaced.meant); break;
+  case nearword_Change_substituted:
+    printf("%lc -> %lc, from the table", change->substituted.typed, change->substituted.meant);
+    break;
+  }
+
+  printf(" (%" PRIu32 ")\n", edit->cost);
+}
+
 static void print_suggestion(const nearword_Suggestion *suggestion) {
   printf("  %.*s (%" PRIu32 ")\n", (int)suggestion->word.size, suggestion->word.data, suggestion->cost);
+  for (size_t i = 0; i < suggestion->edits.size; i++) print_edit(&suggestion->edits.data[i]);
 }
 
 static void print_error(const nearword_SearchError *error) {

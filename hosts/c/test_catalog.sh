@@ -16,18 +16,30 @@ expect() {
   [ "$code" = "$wanted" ] || { echo "$*: exited with $code, and not $wanted"; exit 1; }
 }
 
-expect 0 "$here/words.txt" "$here/keyboard.txt" овол уул сургуль хvvхэд компьютер <<END
+expect 0 "$here/words.txt" "$here/keyboard.txt" овол уул сургуль хvvхэдэ компьютер <<END
 овол
   өвөл (4)
+    letter 1: о -> ө, from the table (2)
+    letter 3: о -> ө, from the table (2)
   өвөө (14)
+    letter 1: о -> ө, from the table (2)
+    letter 3: о -> ө, from the table (2)
+    letter 4: л -> ө (10)
 уул
   уул (0)
   үүл (4)
+    letter 1: у -> ү, from the table (2)
+    letter 2: у -> ү, from the table (2)
   уур (10)
+    letter 3: л -> р (10)
 сургуль
   сургууль (10)
-хvvхэд
-  хүүхэд (2)
+    letter 5: insert у (10)
+хvvхэдэ
+  хүүхэд (12)
+    letter 2: v -> ү, from the table (1)
+    letter 3: v -> ү, from the table (1)
+    letter 7: delete э (10)
 компьютер
   nothing is near
 END
