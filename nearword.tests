@@ -102,6 +102,22 @@ test "it leaps to the letters that can still match" {
   expect keys_asked("уул", Limits { ..generous, max_cost: 4 }) == ["", "у", "уү"]
 }
 
+// A leap may try a letter that the teacher has made dearer than usual, so there are none here.
+test "it never seeks a prefix that can't match" (
+  any_teacher: AnyTeacher,
+  query: ShortWord,
+  max_cost: Few,
+) {
+  var teacher = any_teacher.teacher()
+  teacher.entries.retain(entry => entry.cost <= any_teacher.replacement)
+  typed = spelled(query).char_list()
+  _ = search(teacher.prices(), spelled(query), Limits { max_cost, max_suggestions: 1000 }, key => {
+    costs = List.filled_by(typed.size + 1, size => teacher.cost(typed[..size], key.char_list()))
+    expect costs.any(cost => cost <= max_cost)
+    first_from(crowded, key)
+  })
+}
+
 test "it stops once no later word could get in" {
   // The answers are аав, then нам, after which an ordinary edit is too dear, and then ном.
   expect keys_asked("ном", Limits { ..generous, max_suggestions: 1 }) == ["", "аам", "но"]

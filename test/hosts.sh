@@ -12,3 +12,6 @@ compile() {
 
 compile catalog
 sh hosts/c/test_catalog.sh dist/catalog
+
+compile test_library
+dist/test_library 1000000

@@ -1,0 +1,247 @@
+// Tests what only a caller in C shows: whose memory is whose, threads, and an index of real size.
+#define _POSIX_C_SOURCE 200809L
+#include <pthread.h>
+#include <stdio.h>
+#include <stdlib.h>
+#include <string.h>
+#include <time.h>
+#include "nearword.h"
+
+#define EXPECT(condition) ((condition) ? (void)0 : (printf("FAILED at line %d: %s\n", __LINE__, #condition), exit(1)))
+
+typedef nearword_SuggestionListOrSearchError Found;
+
+enum { MAX_LETTERS = 12, WORD_ROOM = 2 * MAX_LETTERS + 1, THREADS = 4, QUERIES = 40, SUGGESTIONS = 10 };
+
+// Each letter takes two bytes.
+static const char alphabet[] = "абвгдеёжзийклмноөпрстуүфхцчшщъыьэюя";
+static const nearword_Costs costs = {.insertion = 9, .deletion = 11, .replacement = 10};
+static const nearword_Substitution table[] = {{U'о', U'ө', 2}, {U'у', U'ү', 3}};
+
+static nearword_Prices prices;
+static char (*words)[WORD_ROOM];
+static size_t word_count;
+
+static nearword_Answer answer_with(const char *word) {
+  return (nearword_Answer){.kind = nearword_Answer_word, .word = {(uint8_t *)word, strlen(word), 0}};
+}
+
+static Found search(const char *query, uint32_t max_cost, uint32_t count, nearword_search_seek seek, void *context) {
+  nearword_Limits limits = {.max_cost = max_cost, .max_suggestions = count};
+  return nearword_search(&prices, (nearword_Bytes){(const uint8_t *)query, strlen(query)}, &limits, seek, context);
+}
+
+static bool is_text(nearword_Text text, const char *wanted) {
+  return text.size == strlen(wanted) && memcmp(text.data, wanted, text.size) == 0;
+}
+
+// Like an index on disk, this puts each answer in the same buffer.
+typedef struct { char buffer[WORD_ROOM]; size_t seeks; } Cursor;
+
+static nearword_Answer seek_words(void *context, nearword_Str key) {
+  Cursor *cursor = context;
+  cursor->seeks++;
+  size_t low = 0, high = word_count;
+  while (low < high) {
+    size_t middle = low + (high - low) / 2;
+    if (strncmp(words[middle], key.data, key.size) < 0) low = middle + 1;
+    else high = middle;
+  }
+
+  if (low == word_count) return (nearword_Answer){.kind = nearword_Answer_end};
+  return answer_with(strcpy(cursor->buffer, words[low]));
+}
+
+// Gives the words of a list in turn, whatever the key, and can't be read after them.
+static nearword_Answer seek_script(void *context, nearword_Str key) {
+  (void)key;
+  const char ***next = context;
+  return **next ? answer_with(*(*next)++) : (nearword_Answer){.kind = nearword_Answer_unreadable};
+}
+
+// An index with one word.
+static nearword_Answer seek_one(void *word, nearword_Str key) {
+  return strncmp(word, key.data, key.size) >= 0 ? answer_with(word) : (nearword_Answer){.kind = nearword_Answer_end};
+}
+
+static void test_faulty_indexes(void) {
+  Found found = search("ном", 20, 5, seek_script, &(const char **){(const char *[]){"ном", "нам", NULL}});
+  EXPECT(found.kind == nearword_SuggestionListOrSearchError_failed);
+  EXPECT(found.failed.kind == nearword_SearchError_out_of_order);
+  EXPECT(is_text(found.failed.out_of_order.key, "ном\1"));
+  EXPECT(found.failed.out_of_order.word.size == 6 && memcmp(found.failed.out_of_order.word.data, "нам", 6) == 0);
+  nearword_drop_SearchError(&found.failed);
+
+  found = search("ном", 20, 5, seek_script, &(const char **){(const char *[]){"ном", NULL}});
+  EXPECT(found.kind == nearword_SuggestionListOrSearchError_failed);
+  EXPECT(found.failed.kind == nearword_SearchError_unreadable_index);
+}
+
+static int compare_words(const void *a, const void *b) { return strcmp(a, b); }
+
+// Makes distinct words, in which the alphabet's first half is the more common.
+static void make_words(size_t count) {
+  words = calloc(count, sizeof *words);
+  EXPECT(words);
+  unsigned seed = 1;
+  for (size_t i = 0; i < count; i++) {
+    int size = 3 + rand_r(&seed) % (MAX_LETTERS - 2);
+    for (int at = 0; at < size; at++) {
+      int choices = rand_r(&seed) % 4 ? 17 : 35;
+      memcpy(&words[i][2 * at], &alphabet[2 * (rand_r(&seed) % choices)], 2);
+    }
+  }
+
+  qsort(words, count, sizeof *words, compare_words);
+  for (size_t i = 0; i < count; i++) {
+    if (i == 0 || strcmp(words[i], words[word_count - 1]) != 0) memmove(words[word_count++], words[i], WORD_ROOM);
+  }
+}
+
+static uint32_t plain_charge(const char *typed, const char *meant) {
+  if (!memcmp(typed, meant, 2)) return 0;
+  if (!memcmp(typed, "о", 2) && !memcmp(meant, "ө", 2)) return 2;
+  if (!memcmp(typed, "у", 2) && !memcmp(meant, "ү", 2)) return 3;
+  return costs.replacement;
+}
+
+static uint32_t least(uint32_t a, uint32_t b) { return a < b ? a : b; }
+
+static uint32_t plain_cost(const char *query, const char *word) {
+  size_t typed = strlen(query) / 2, meant = strlen(word) / 2;
+  uint32_t cell[MAX_LETTERS + 1][MAX_LETTERS + 1];
+  for (size_t i = 0; i <= typed; i++) {
+    for (size_t j = 0; j <= meant; j++) {
+      cell[i][j] = i == 0 || j == 0 ? i * costs.deletion + j * costs.insertion
+        : least(cell[i - 1][j - 1] + plain_charge(&query[2 * i - 2], &word[2 * j - 2]),
+                least(cell[i - 1][j] + costs.deletion, cell[i][j - 1] + costs.insertion));
+    }
+  }
+
+  return cell[typed][meant];
+}
+
+// Checks every word, and expects the same suggestions.
+static void expect_closest(const char *query, uint32_t max_cost, nearword_SuggestionList found) {
+  uint32_t *plain = malloc(word_count * sizeof *plain);
+  EXPECT(plain);
+  for (size_t i = 0; i < word_count; i++) plain[i] = plain_cost(query, words[i]);
+
+  size_t rank = 0;
+  for (uint32_t cost = 0; cost <= max_cost; cost++) {
+    for (size_t i = 0; i < word_count && rank < SUGGESTIONS; i++) {
+      if (plain[i] != cost) continue;
+      EXPECT(rank < found.size && is_text(found.data[rank].word, words[i]) && found.data[rank].cost == cost);
+      rank++;
+    }
+  }
+
+  EXPECT(rank == found.size);
+  free(plain);
+}
+
+static double thread_seconds(void) {
+  struct timespec now;
+  clock_gettime(CLOCK_THREAD_CPUTIME_ID, &now);
+  return now.tv_sec + now.tv_nsec / 1e9;
+}
+
+typedef struct { unsigned seed; uint32_t max_cost; size_t seeks; double seconds; } Pupil;
+
+// Searches for words of the index as a pupil without Ө and Ү would type them, some with a slip too.
+static void *run_pupil(void *context) {
+  Pupil *pupil = context;
+  for (int i = 0; i < QUERIES / THREADS; i++) {
+    char query[WORD_ROOM], *letter;
+    strcpy(query, words[rand_r(&pupil->seed) % word_count]);
+    while ((letter = strstr(query, "ө"))) memcpy(letter, "о", 2);
+    while ((letter = strstr(query, "ү"))) memcpy(letter, "у", 2);
+    if (i % 2) memcpy(&query[2 * (rand_r(&pupil->seed) % 3)], "ж", 2);
+
+    Cursor cursor = {0};
+    double start = thread_seconds();
+    Found found = search(query, pupil->max_cost, SUGGESTIONS, seek_words, &cursor);
+    pupil->seconds += thread_seconds() - start;
+    pupil->seeks += cursor.seeks;
+
+    EXPECT(found.kind == nearword_SuggestionListOrSearchError_ok);
+    expect_closest(query, pupil->max_cost, found.ok);
+    nearword_drop_SuggestionList(&found.ok);
+  }
+
+  return NULL;
+}
+
+// Several pupils search at once with the same prices. Returns the mean number of seeks.
+static size_t test_pupils(uint32_t max_cost) {
+  pthread_t threads[THREADS];
+  Pupil pupils[THREADS];
+  for (unsigned i = 0; i < THREADS; i++) {
+    pupils[i] = (Pupil){.seed = i + 2, .max_cost = max_cost};
+    EXPECT(pthread_create(&threads[i], NULL, run_pupil, &pupils[i]) == 0);
+  }
+
+  size_t seeks = 0;
+  double seconds = 0;
+  for (int i = 0; i < THREADS; i++) {
+    pthread_join(threads[i], NULL);
+    seeks += pupils[i].seeks;
+    seconds += pupils[i].seconds;
+  }
+
+  printf("%zu words, max_cost %u: %zu seeks and %.3f ms a search\n", word_count, max_cost, seeks / QUERIES,
+         1000 * seconds / QUERIES);
+  return seeks / QUERIES;
+}
+
+static void test_widest_limits(void) {
+  Found found = search("овол", UINT32_MAX, UINT32_MAX, seek_words, &(Cursor){0});
+  EXPECT(found.kind == nearword_SuggestionListOrSearchError_ok && found.ok.size == word_count);
+  nearword_drop_SuggestionList(&found.ok);
+}
+
+static void test_long_word(size_t letters) {
+  char *word = calloc(2 * letters + 1, 1);
+  EXPECT(word);
+  for (size_t at = 0; at < letters; at++) memcpy(&word[2 * at], "о", 2);
+  char *query = strdup(word);
+  EXPECT(query);
+  memcpy(&word[2 * (letters / 2)], "ө", 2);
+
+  Found found = search(query, 20, 1, seek_one, word);
+  EXPECT(found.kind == nearword_SuggestionListOrSearchError_ok && found.ok.size == 1);
+  nearword_Suggestion *only = &found.ok.data[0];
+  EXPECT(is_text(only->word, word) && only->cost == 2);
+  EXPECT(only->edits.size == 1 && only->edits.data[0].at == (int64_t)letters / 2);
+  nearword_drop_SuggestionList(&found.ok);
+
+  found = search(query, 20, SUGGESTIONS, seek_words, &(Cursor){0});
+  EXPECT(found.kind == nearword_SuggestionListOrSearchError_ok && found.ok.size == 0);
+  nearword_drop_SuggestionList(&found.ok);
+  free(query);
+  free(word);
+}
+
+// The argument is about how many words the index has, and how many letters the long word has.
+int main(int argc, char **argv) {
+  EXPECT(argc == 2);
+  size_t size = strtoul(argv[1], NULL, 10);
+  nearword_PricesOrPricesError made = nearword_Prices_new(&costs, (nearword_SubstitutionSlice){table, 2});
+  EXPECT(made.kind == nearword_PricesOrPricesError_ok);
+  prices = made.ok;
+  make_words(size);
+
+  test_faulty_indexes();
+
+  // There's room for no ordinary edits, for one and for two. Each allows any of the 35 letters, so it
+  // multiplies the prefixes that can match, and so the seeks, by about that.
+  EXPECT(test_pupils(6) < 30);
+  EXPECT(test_pupils(14) < 1000);
+  EXPECT(test_pupils(24) < 35 * 1000);
+
+  test_widest_limits();
+  test_long_word(size);
+  nearword_drop_Prices(&prices);
+  free(words);
+  return 0;
+}
