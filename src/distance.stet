@@ -6,6 +6,34 @@
 
 import ./prices { Prices }
 
+part proofs/distance
+
+// Defines the cost of turning `query` into `word`. The last step is an insertion, a deletion, or
+// typing one letter for another, whichever gives the least.
+pub spec fn distance(prices: Prices, query: [Char], word: [Char]) -> Int {
+  decreases query.size + word.size
+  claim result >= 0
+
+  (typed, meant) = (query.size - 1, word.size - 1)
+  if query.is_empty() and word.is_empty() { return 0 }
+  if query.is_empty() {
+    return distance(prices, query, word[..meant]) + prices.insertion
+  }
+
+  if word.is_empty() {
+    return distance(prices, query[..typed], word) + prices.deletion
+  }
+
+  by_inserting = distance(prices, query, word[..meant]) + prices.insertion
+  by_deleting = distance(prices, query[..typed], word) + prices.deletion
+  by_typing =
+    distance(prices, query[..typed], word[..meant]) + prices.of_typing(query[typed], word[meant])
+  min(by_typing, min(by_inserting, by_deleting))
+}
+
+// Two costs are the same, or else both are over the limit.
+pub spec fn agree(a: Int, b: Int, limit: Int) -> Bool { a == b or (a > limit and b > limit) }
+
 // The highest cost that's still of interest. At -1, nothing is.
 pub type Limit = Int where -1 <= it <= u32.max_value()
 
@@ -24,13 +52,26 @@ pub fn Row.cost(self, column: Int) -> Cell {
   if @first <= column < @first + @cells.size { @cells[column - @first] } else { too_far }
 }
 
+// Whether this is the row for `prefix`, as far as the limit.
+pub spec fn Row.is_for(self, prices: Prices, query: [Char], prefix: [Char], limit: Int) -> Bool {
+  every column in 0..query.size + 1 {
+    agree(@cost(column), distance(prices, query[..column], prefix), limit)
+  }
+}
+
 // Whether every word that begins with this row's prefix is over the limit.
 pub fn Row.is_hopeless(self) -> Bool { @cells.is_empty() }
 
 // Returns the row for the empty prefix, which is reached by deleting letters.
 pub fn Row.start(prices: Prices, query: [Char], limit: Limit) -> Row {
+  claim result.is_for(prices, query, [], limit)
+
+  proof deleting_all(prices, query)
   var cells = List<Cell>(), cost = 0
   while cells.size <= query.size and cost <= limit {
+    invariant cost == cells.size * prices.deletion
+    invariant every column, cell in cells { cell == column * prices.deletion }
+
     cells.push(cost)
     cost += prices.deletion
   }
@@ -38,11 +79,45 @@ pub fn Row.start(prices: Prices, query: [Char], limit: Limit) -> Row {
   Row { first: 0, cells }
 }
 
+// A cell is the least of the three ways to reach it from its neighbors, as far as the limit.
+spec fn Row.follows_at(
+  self,
+  column: Int,
+  above: Row,
+  prices: Prices,
+  query: [Char],
+  letter: Char,
+  limit: Int,
+) -> Bool {
+  by_inserting = above.cost(column) + prices.insertion
+  if not 0 < column <= query.size { return agree(@cost(column), by_inserting, limit) }
+
+  by_deleting = @cost(column - 1) + prices.deletion
+  by_typing = above.cost(column - 1) + prices.of_typing(query[column - 1], letter)
+  agree(@cost(column), min(by_typing, min(by_inserting, by_deleting)), limit)
+}
+
+pub spec fn Row.follows(
+  self,
+  above: Row,
+  prices: Prices,
+  query: [Char],
+  letter: Char,
+  limit: Int,
+) -> Bool {
+  every column in 0..query.size + 1 { @follows_at(column, above, prices, query, letter, limit) }
+}
+
 // Returns the row for this row's prefix followed by `letter`. The limit may be lower than this
 // row's was, but not higher.
 pub fn Row.next(self, prices: Prices, query: [Char], letter: Char, limit: Limit) -> Row {
+  claim result.follows(self, prices, query, letter, limit)
+
   var row = Row { first: @first, cells: [] }
   for column in @first..query.size + 1 {
+    invariant row.first >= @first and row.first + row.cells.size == column
+    invariant every done in 0..column { row.follows_at(done, self, prices, query, letter, limit) }
+
     var cost = @cost(column) + prices.insertion
     if column > 0 {
       cost = min(cost, @cost(column - 1) + prices.of_typing(query[column - 1], letter))

@@ -29,14 +29,49 @@ pub type Prices {
   pub readonly substitutions: Map<Char, Map<Char, Price>>,
 }
 
+// No entry is free, substitutes a letter for itself, or contradicts another.
+spec fn is_sound(entries: [Substitution]) -> Bool {
+  every a in entries {
+    a.cost > 0 and a.typed != a.meant and every b in entries {
+      if a.typed == b.typed and a.meant == b.meant { a.cost == b.cost }
+    }
+  }
+}
+
+// Each entry is listed at its cost, and nothing else is listed.
+spec fn Prices.lists_exactly(self, entries: [Substitution]) -> Bool {
+  (every entry in entries {
+    @listed(entry.typed, entry.meant) is some(price) and price == entry.cost
+  })
+    and every typed: Char {
+      every meant: Char {
+        if @listed(typed, meant) is not none {
+          any entry in entries { entry.typed == typed and entry.meant == meant }
+        }
+      }
+    }
+}
+
 // Checks the prices, and keeps a copy of them.
 export fn Prices.new(costs: Costs, entries: [Substitution]) -> Prices fails PricesError {
+  claim succeeds
+    == (costs.insertion > 0 and costs.deletion > 0 and costs.replacement > 0 and is_sound(entries))
+  claim if succeeds {
+    result.insertion == costs.insertion
+      and result.deletion == costs.deletion
+      and result.replacement == costs.replacement
+  }
+
+  claim if succeeds { result.lists_exactly(entries) }
+
   insertion = Price.of(costs.insertion) else fail :free_edit
   deletion = Price.of(costs.deletion) else fail :free_edit
   replacement = Price.of(costs.replacement) else fail :free_edit
 
   var prices = Prices { insertion, deletion, replacement, substitutions: Map() }
   for at, entry in entries {
+    invariant is_sound(entries[..at]) and prices.lists_exactly(entries[..at])
+
     price = Price.of(entry.cost) else fail :free_substitution(at)
     if entry.typed == entry.meant { fail :same_letter(at) }
     if prices.listed(entry.typed, entry.meant) is some(earlier) and earlier != price {
