@@ -31,6 +31,8 @@ export fn search(
   var shortlist = Shortlist.new(limits.max_cost, limits.max_suggestions)
   var trail = Trail.new(prices, typed, shortlist.limit()), key = ""
   while check_answer(key, seek(key)) is some(word) {
+    invariant trail.is_right(prices, shortlist.limit())
+
     shortlist.offer(word, trail.move_to(prices, word, shortlist.limit()))
     next = trail.leap(prices, word, shortlist.limit()) else break
     key = text_of(next)

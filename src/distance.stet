@@ -31,6 +31,11 @@ pub spec fn distance(prices: Prices, query: [Char], word: [Char]) -> Int {
   min(by_typing, min(by_inserting, by_deleting))
 }
 
+// No start of the query can be turned into `prefix` within the limit.
+pub spec fn is_dead_end(prices: Prices, query: [Char], prefix: [Char], limit: Int) -> Bool {
+  every column in 0..query.size + 1 { distance(prices, query[..column], prefix) > limit }
+}
+
 // Two costs are the same, or else both are over the limit.
 pub spec fn agree(a: Int, b: Int, limit: Int) -> Bool { a == b or (a > limit and b > limit) }
 
@@ -139,11 +144,45 @@ pub fn Row.next(self, prices: Prices, query: [Char], letter: Char, limit: Limit)
   row
 }
 
+// From this cell, it costs too much both to insert the letter and to have mistyped it.
+pub spec fn Row.rules_out(
+  self,
+  column: Int,
+  prices: Prices,
+  query: [Char],
+  letter: Char,
+  limit: Int,
+) -> Bool {
+  @cost(column) + prices.insertion > limit
+    and (not 0 <= column < query.size
+      or @cost(column) + prices.of_typing(query[column], letter) > limit)
+}
+
+pub spec fn is_between(low: Char, letter: Char, high: Char?) -> Bool {
+  low < letter and if high is some(end) { letter < end }
+}
+
 // Returns a letter above `passed` to try after this row's prefix, such that all the letters between
 // the two are hopeless there. Returns none if every letter above `passed` is.
 pub fn Row.next_letter(self, prices: Prices, query: [Char], passed: Char, limit: Limit) -> Char? {
+  claim if result is some(letter) { letter > passed }
+  claim every letter: Char {
+    if is_between(passed, letter, result) {
+      every column in 0..query.size + 1 { @rules_out(column, prices, query, letter, limit) }
+    }
+  }
+
   var lowest: Char? = none
   for at, cost in @cells {
+    invariant if lowest is some(letter) { letter > passed }
+    invariant every letter: Char {
+      if is_between(passed, letter, lowest) {
+        every column in 0..min(@first + at, query.size + 1) {
+          @rules_out(column, prices, query, letter, limit)
+        }
+      }
+    }
+
     spare = limit - cost
     if prices.insertion <= spare { return letter_after(passed) }
 
@@ -156,7 +195,14 @@ pub fn Row.next_letter(self, prices: Prices, query: [Char], passed: Char, limit:
     typed = query[column]
     if typed > passed { lowest = lower_of(lowest, typed) }
     options = prices.substitutions.get(typed) else continue
+    spec before = lowest
     for meant, price in options {
+      invariant if lowest is some(letter) { letter > passed }
+      invariant if before is some(bound) { lowest is some(letter) and letter <= bound }
+      invariant every done, charged in options {
+        if not _rest.has(done) and charged <= spare { not is_between(passed, done, lowest) }
+      }
+
       if meant > passed and price <= spare { lowest = lower_of(lowest, meant) }
     }
   }

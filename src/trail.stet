@@ -1,30 +1,69 @@
 // Follows the search from word to word. Neighbors in a sorted index share a prefix, so the rows for
 // that prefix are kept, and only the rest are worked out.
 
-import ./distance { Cell, Limit, Row }
+import ./distance as cost_table { Cell, Limit, Row, agree, distance, is_between, is_dead_end }
 import ./prices { Prices }
+
+part proofs/trail
 
 // `letters` is the current word, up to the first letter that makes it hopeless. There's a row for
 // each of its prefixes, including the empty one.
-pub type Trail { query: List<Char>, letters: List<Char>, rows: List<Row> }
+pub type Trail { pub readonly query: List<Char>, letters: List<Char>, rows: List<Row> }
+
+// Each prefix of `letters` has its row.
+pub spec fn Trail.is_right(self, prices: Prices, limit: Int) -> Bool {
+  @rows.size == @letters.size + 1 and every depth in 0..@rows.size {
+    @rows[depth].is_for(prices, @query, @letters[..depth], limit)
+  }
+}
+
+pub spec fn Trail.is_at(self, word: [Char]) -> Bool {
+  @rows.size == @letters.size + 1
+    and @letters.is_prefix_of(word)
+    and (@letters.size == word.size or @rows[@letters.size].is_hopeless())
+}
 
 pub fn Trail.new(prices: Prices, query: [Char], limit: Limit) -> Trail {
+  claim result.query == query and result.is_right(prices, limit)
+
   Trail { query, letters: [], rows: [Row.start(prices, query, limit)] }
 }
 
 // Moves to a word, and returns its cost, or else some cost that's over the limit, as the word's is.
 // The limit may fall from one call to the next, but not rise.
 pub fn Trail.move_to(edit self, prices: Prices, word: [Char], limit: Limit) -> Cell {
+  proved require @is_right(prices, limit)
+  claim @query == old @query and @is_right(prices, limit) and @is_at(word)
+  claim agree(result, distance(prices, @query, word), limit)
+
   var depth = shared_prefix_size(@letters, word)
   @letters.truncate(depth)
   @rows.truncate(depth + 1)
   while depth < word.size and not @rows[depth].is_hopeless() {
-    @rows.push(@rows[depth].next(prices, @query, word[depth], limit))
+    invariant depth <= word.size and @letters == word[..depth] and @is_right(prices, limit)
+
+    row = @rows[depth].next(prices, @query, word[depth], limit)
+    proof cost_table.next_row_is_right(
+      prices,
+      @query,
+      @letters,
+      word[depth],
+      @rows[depth],
+      row,
+      limit,
+    )
+    @rows.push(row)
     @letters.push(word[depth])
     depth += 1
   }
 
+  proof last_cell_is_the_cost(self, prices, word, limit)
   @rows[depth].cost(@query.size)
+}
+
+// Whether `other` is a word that's passed over by a leap from `word` to `key`, or to the end.
+pub spec fn is_leapt(word: [Char], other: [Char], key: List<Char>?) -> Bool {
+  not other.has('\0') and word < other and if key is some(end) { other < end }
 }
 
 // Returns the key to seek next, having moved to `word`. It's after that word, and nothing between
@@ -32,18 +71,31 @@ pub fn Trail.move_to(edit self, prices: Prices, word: [Char], limit: Limit) -> C
 //
 // The key keeps as much of the word as it can, and then has one higher letter.
 pub fn Trail.leap(self, prices: Prices, word: [Char], limit: Limit) -> List<Char>? {
+  proved require @is_right(prices, limit) and @is_at(word)
+  claim if result is some(key) { word < key }
+  claim every other: List<Char> {
+    if is_leapt(word, other, result) { distance(prices, @query, other) > limit }
+  }
+
   for depth, row in reverse @rows {
+    invariant every deeper in depth..@rows.size { @is_closed(deeper, prices, word, none, limit) }
+
     // Any letter may follow the whole word. None is 0, so that stands for the word's end.
     passed = if depth < word.size { word[depth] } else { '\0' }
     if row.next_letter(prices, @query, passed, limit) is some(letter) {
-      return word[..depth] + [letter]
+      key = word[..depth] + [letter]
+      proof leap_is_safe(self, prices, word, depth, letter, limit)
+      return key
     }
   }
 
+  proof end_is_safe(self, prices, word, limit)
   none
 }
 
 fn shared_prefix_size(a: [Char], b: [Char]) -> Size {
+  claim result <= a.size and result <= b.size and a[..result] == b[..result]
+
   var size: Size = 0
   while size < a.size and size < b.size and a[size] == b[size] { size += 1 }
   size

@@ -50,3 +50,49 @@ proof fn next_cell_is_right(
     prove query[..column][..column - 1] == query[..column - 1]
   }
 }
+
+// A letter that every cell rules out leads to a dead end.
+pub proof fn ruled_out_is_dead_end(
+  prices: Prices,
+  query: [Char],
+  prefix: [Char],
+  letter: Char,
+  limit: Int,
+) {
+  require every column in 0..query.size + 1 {
+    distance(prices, query[..column], prefix) + prices.insertion > limit
+  }
+
+  require every column in 0..query.size {
+    distance(prices, query[..column], prefix) + prices.of_typing(query[column], letter) > limit
+  }
+
+  claim is_dead_end(prices, query, prefix + [letter], limit)
+
+  prove (prefix + [letter])[..prefix.size] == prefix
+  prove every column in 1..query.size + 1 { query[..column][..column - 1] == query[..column - 1] }
+  prove every column in 0..query.size + 1 {
+    distance(prices, query[..column], prefix + [letter]) > limit
+  }
+}
+
+// Every word that begins with a dead end is over the limit.
+pub proof fn dead_end_is_too_far(
+  prices: Prices,
+  query: [Char],
+  word: [Char],
+  depth: Int,
+  limit: Int,
+) {
+  require 0 <= depth <= word.size, is_dead_end(prices, query, word[..depth], limit)
+  decreases word.size - depth
+  claim distance(prices, query, word) > limit
+
+  if depth < word.size {
+    ruled_out_is_dead_end(prices, query, word[..depth], word[depth], limit)
+    prove word[..depth] + [word[depth]] == word[..depth + 1]
+    dead_end_is_too_far(prices, query, word, depth + 1, limit)
+  } else {
+    prove distance(prices, query[..query.size], word[..depth]) > limit
+  }
+}

@@ -1,0 +1,117 @@
+part of trail
+
+proof fn last_cell_is_the_cost(trail: Trail, prices: Prices, word: [Char], limit: Limit) {
+  require trail.is_right(prices, limit), trail.is_at(word)
+  claim agree(
+    trail.rows[trail.letters.size].cost(trail.query.size),
+    distance(prices, trail.query, word),
+    limit,
+  )
+
+  depth = trail.letters.size
+  prove trail.letters[..depth] == word[..depth]
+  prove trail.rows[depth].is_for(prices, trail.query, word[..depth], limit)
+  prove trail.query[..trail.query.size] == trail.query
+  if depth < word.size {
+    cost_table.dead_end_is_too_far(prices, trail.query, word, depth, limit)
+  }
+}
+
+// The row at `depth` rules out each letter that's above the word's own, and below `high`.
+spec fn Trail.is_closed(
+  self,
+  depth: Int,
+  prices: Prices,
+  word: [Char],
+  high: Char?,
+  limit: Int,
+) -> Bool {
+  0 <= depth < @rows.size and every letter: Char {
+    if is_between(word.get(depth) else '\0', letter, high) {
+      every column in 0..@query.size + 1 {
+        @rows[depth].rules_out(column, prices, @query, letter, limit)
+      }
+    }
+  }
+}
+
+// Returns how many letters two words begin with in common.
+spec fn fork(a: [Char], b: [Char]) -> Int {
+  claim 0 <= result <= a.size and result <= b.size and a[..result] == b[..result]
+  claim result == a.size or result == b.size or a[result] != b[result]
+
+  if a.is_empty() or b.is_empty() or a[0] != b[0] { 0 } else { 1 + fork(a[1..], b[1..]) }
+}
+
+// A later word leaves this one with a higher letter. That's beyond the trail's hopeless last row,
+// or at a row that rules the letter out.
+proof fn branch_is_too_far(
+  trail: Trail,
+  prices: Prices,
+  word: [Char],
+  other: [Char],
+  high: Char?,
+  limit: Limit,
+) {
+  require trail.is_right(prices, limit), trail.is_at(word), is_leapt(word, other, none)
+  require if fork(word, other) < trail.rows.size {
+    trail.is_closed(fork(word, other), prices, word, high, limit)
+  }
+
+  require if high is some(end) {
+    fork(word, other) < other.size and other[fork(word, other)] < end
+  }
+
+  claim distance(prices, trail.query, other) > limit
+
+  depth = min(fork(word, other), trail.letters.size)
+  prove trail.letters[..depth] == other[..depth]
+  prove trail.rows[depth].is_for(prices, trail.query, other[..depth], limit)
+  if depth < fork(word, other) {
+    cost_table.dead_end_is_too_far(prices, trail.query, other, depth, limit)
+  } else {
+    prove depth < other.size and is_between(word.get(depth) else '\0', other[depth], high)
+    prove every column in 0..trail.query.size + 1 {
+      trail.rows[depth].rules_out(column, prices, trail.query, other[depth], limit)
+    }
+
+    cost_table.ruled_out_is_dead_end(prices, trail.query, other[..depth], other[depth], limit)
+    prove other[..depth] + [other[depth]] == other[..depth + 1]
+    cost_table.dead_end_is_too_far(prices, trail.query, other, depth + 1, limit)
+  }
+}
+
+proof fn end_is_safe(trail: Trail, prices: Prices, word: [Char], limit: Limit) {
+  require trail.is_right(prices, limit), trail.is_at(word)
+  require every depth in 0..trail.rows.size { trail.is_closed(depth, prices, word, none, limit) }
+  claim every other: List<Char> {
+    if is_leapt(word, other, none) { distance(prices, trail.query, other) > limit }
+  } by {
+    branch_is_too_far(trail, prices, word, other, none, limit)
+  }
+}
+
+proof fn leap_is_safe(
+  trail: Trail,
+  prices: Prices,
+  word: [Char],
+  depth: Int,
+  letter: Char,
+  limit: Limit,
+) {
+  require trail.is_right(prices, limit), trail.is_at(word)
+  require trail.is_closed(depth, prices, word, letter, limit)
+  require every deeper in depth + 1..trail.rows.size {
+    trail.is_closed(deeper, prices, word, none, limit)
+  }
+
+  claim every other: List<Char> {
+    if is_leapt(word, other, none) and other < word[..depth] + [letter] {
+      distance(prices, trail.query, other) > limit
+    }
+  } by {
+    at = fork(word, other)
+    prove at >= depth
+    branch_is_too_far(trail, prices, word, other, if at == depth { letter } else { none }, limit)
+  }
+}
