@@ -1,10 +1,9 @@
 // Finds near spellings in a sorted word index that it can only seek through.
 
+import ./src/closest { closest }
 import ./src/edits { Edit, edits_between }
-import ./src/index { Answer, SearchError, check_answer, letters_in, text_of }
+import ./src/index { Answer, SearchError, letters_in, text_of }
 import ./src/prices { Prices }
-import ./src/shortlist { Shortlist }
-import ./src/trail { Trail }
 
 // How far a search looks, and how much it returns.
 pub data Limits {
@@ -28,17 +27,8 @@ export fn search(
   seek: fn(Str) -> Answer,
 ) -> List<Suggestion> fails SearchError {
   typed = letters_in(query) else fail :bad_query
-  var shortlist = Shortlist.new(limits.max_cost, limits.max_suggestions)
-  var trail = Trail.new(prices, typed, shortlist.limit()), key = ""
-  while check_answer(key, seek(key)) is some(word) {
-    invariant trail.is_right(prices, shortlist.limit())
-
-    shortlist.offer(word, trail.move_to(prices, word, shortlist.limit()))
-    next = trail.leap(prices, word, shortlist.limit()) else break
-    key = text_of(next)
-  }
-
-  shortlist.best_first().map(found => Suggestion {
+  matches = closest(prices, typed, limits.max_cost, limits.max_suggestions, seek)
+  matches.map(found => Suggestion {
     word: text_of(found.word),
     cost: found.cost,
     edits: edits_between(prices, typed, found.word, found.cost),

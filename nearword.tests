@@ -136,7 +136,7 @@ fn said(word: [u8]) -> Answer { :word(copy word) }
 
 test "an index that goes back, or repeats itself, stops the search" {
   again = each("нам", "ном")
-  report = OutOfOrder { key: "ном\u{1}", word: copy again.bytes }
+  report = OutOfOrder { key: "ном\u{1}", word: again }
   expect search_scripted([said("ном"), said(again)]) fails :out_of_order(report)
 }
 

@@ -8,7 +8,7 @@ pub type Answer =
   | unreadable      // The index couldn't look, as when a disk fails.
 
 // The index was asked for a word at or after `key`, and gave one that's before it.
-pub data OutOfOrder { key: Text, word: List<u8> }
+pub data OutOfOrder { key: Text, word: Text }
 
 // Why a search stopped with no suggestions.
 pub type SearchError =
@@ -31,15 +31,34 @@ pub fn text_of(letters: [Char]) -> Text {
   text
 }
 
-// Returns the letters of the word that the index gave for `key`, or none at the index's end.
-pub fn check_answer(key: Str, answer: Answer) -> List<Char>? fails SearchError {
+// Returns the index's first word at or after `key`, or none at its end.
+pub fn ask(key: [Char], seek: fn(Str) -> Answer) -> List<Char>? fails SearchError {
+  claim if succeeds and result is some(word) { word >= key }
+
+  check_answer(key, seek(text_of(key)))
+}
+
+// Letters sort as their UTF-8 bytes do, so it makes no difference which of the two are compared.
+fn check_answer(key: [Char], answer: Answer) -> List<Char>? fails SearchError {
+  claim (succeeds and result is none) == (answer is :end)
+  claim if answer is :unreadable { fails :unreadable_index }
+  claim if answer is :word(bytes) {
+    match letters_in(bytes) {
+      some(word) => if word < key { fails :out_of_order(_) } else { succeeds and result == word }
+      none => fails :bad_word(_)
+    }
+  }
+
   match answer {
     :end => none
     :unreadable => fail :unreadable_index
-    :word(word) => {
-      if word.less(key) { fail :out_of_order(OutOfOrder { key, word }) }
-      letters = letters_in(word) else fail :bad_word(word)
-      letters
+    :word(bytes) => {
+      word = letters_in(bytes) else fail :bad_word(bytes)
+      if word < key {
+        fail :out_of_order(OutOfOrder { key: text_of(key), word: text_of(word) })
+      }
+
+      word
     }
   }
 }

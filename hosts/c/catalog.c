@@ -63,7 +63,7 @@ static void print_error(const nearword_SearchError *error) {
   case nearword_SearchError_unreadable_index: fputs("The index can't be read.\n", stderr); break;
   case nearword_SearchError_out_of_order:
     fprintf(stderr, "The index is out of order at %.*s.\n", (int)error->out_of_order.word.size,
-            (const char *)error->out_of_order.word.data);
+            error->out_of_order.word.data);
     break;
   }
 }

@@ -69,7 +69,7 @@ static void test_faulty_indexes(void) {
   EXPECT(found.kind == nearword_SuggestionListOrSearchError_failed);
   EXPECT(found.failed.kind == nearword_SearchError_out_of_order);
   EXPECT(is_text(found.failed.out_of_order.key, "ном\1"));
-  EXPECT(found.failed.out_of_order.word.size == 6 && memcmp(found.failed.out_of_order.word.data, "нам", 6) == 0);
+  EXPECT(is_text(found.failed.out_of_order.word, "нам"));
   nearword_drop_SearchError(&found.failed);
 
   found = search("ном", 20, 5, seek_script, &(const char **){(const char *[]){"ном", NULL}});
