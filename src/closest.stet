@@ -1,9 +1,27 @@
 // The search itself, which seeks a word, weighs it, and leaps to the next key that could match.
 
+import ./distance { distance }
 import ./index { Answer, SearchError, ask }
 import ./prices { Prices }
-import ./shortlist { Match, Shortlist }
+import ./shortlist as ranking { Match, Shortlist, is_fair_to, is_ranked }
 import ./trail { Trail }
+
+// Whether the index's answers so far fit with its having this word: it has never been asked for a
+// key at or before the word, and answered with a later word or with its end. That's true of every
+// word in a sorted index.
+spec fn index_may_have(word: [Char]) -> Bool {
+  not word.has('\0') and every ask(key, _) returned answer {
+    if key <= word { answer is some(first) and first <= word }
+  }
+}
+
+// Each match came from the index, and has its true cost.
+spec fn are_real(matches: [Match], prices: Prices, query: [Char]) -> Bool {
+  every found in matches {
+    found.cost == distance(prices, query, found.word)
+      and any ask(_, _) returned answer { answer == found.word }
+  }
+}
 
 // Returns up to `count` of the index's words that cost at most `max_cost`, the closest first.
 pub fn closest(
@@ -14,14 +32,56 @@ pub fn closest(
   seek: fn(Str) -> Answer,
 ) -> List<Match> fails SearchError {
   // A bad answer always stops the search.
-  claim if succeeds { ask never failed }
+  claim succeeds == ask never failed
+
+  // The result is what checking every word would give.
+  claim if succeeds { are_real(result, prices, query) and is_ranked(result) }
+  claim if succeeds {
+    result.size <= count and every found in result { found.cost <= max_cost }
+  }
+
+  claim if succeeds {
+    every word: List<Char> {
+      if index_may_have(word) {
+        is_fair_to(result, max_cost, count, word, distance(prices, query, word))
+      }
+    }
+  }
 
   var shortlist = Shortlist.new(max_cost, count)
   var trail = Trail.new(prices, query, shortlist.limit()), key = List<Char>()
-  while ask(key, seek) is some(word) {
-    invariant trail.is_right(prices, shortlist.limit())
+  loop {
+    invariant trail.query == query and trail.is_right(prices, shortlist.limit())
+    invariant shortlist.max_cost == max_cost and shortlist.capacity == count
+    invariant are_real(shortlist.matches(), prices, query)
+    invariant every found in shortlist.matches() { found.word < key }
+    invariant every other: List<Char> {
+      if index_may_have(other) and other < key {
+        shortlist.is_fair_to(other, distance(prices, query, other))
+      }
+    }
 
-    shortlist.offer(word, trail.move_to(prices, word, shortlist.limit()))
+    word = ask(key, seek) else break
+    spec earlier = shortlist
+    cost = trail.move_to(prices, word, shortlist.limit())
+    shortlist.offer(word, cost)
+    prove every other: List<Char> {
+      if index_may_have(other) and other <= word {
+        shortlist.is_fair_to(other, distance(prices, query, other))
+      }
+    } by {
+      ranking.stays_fair(earlier, shortlist, other, distance(prices, query, other))
+      ranking.over_the_limit_is_fair(earlier, other, distance(prices, query, other))
+    }
+
+    prove every other: List<Char> {
+      if word < other and distance(prices, query, other) > shortlist.limit() {
+        shortlist.is_fair_to(other, distance(prices, query, other))
+      }
+    } by {
+      ranking.over_the_limit_is_fair(shortlist, other, distance(prices, query, other))
+    }
+
     key = trail.leap(prices, word, shortlist.limit()) else break
   }
 

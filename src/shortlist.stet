@@ -7,9 +7,52 @@ part proofs/shortlist
 pub data Match { word: List<Char>, cost: u32 }
 
 // The worst match is at the top of the heap, ready to be replaced.
-pub type Shortlist { max_cost: u32, capacity: u32, kept: Heap<Match> }
+pub type Shortlist { pub readonly max_cost: u32, pub readonly capacity: u32, kept: Heap<Match> }
   claim is_heap(@kept.items(), is_worse) and @kept.size <= @capacity
   claim every found in @kept.items() { found.cost <= @max_cost }
+  claim every found in @kept.items() { @kept.items().count_of(found) == 1 }
+
+pub spec fn Shortlist.matches(self) -> [Match] { @kept.items() }
+
+// Whether `found` ranks ahead of a word: it's cheaper, or it ties and comes earlier in the index.
+pub spec fn beats(found: Match, word: [Char], cost: Int) -> Bool {
+  found.cost < cost or (found.cost == cost and found.word < word)
+}
+
+pub spec fn is_ranked(matches: [Match]) -> Bool {
+  every later, found in matches {
+    every earlier in 0..later { beats(matches[earlier], found.word, found.cost) }
+  }
+}
+
+// A word has been treated fairly if it's among the matches, or costs too much, or there's no room
+// for it because every match ranks ahead of it.
+pub spec fn is_fair_to(
+  matches: [Match],
+  max_cost: Int,
+  capacity: Int,
+  word: [Char],
+  cost: Int,
+) -> Bool {
+  (any found in matches { found.word == word and found.cost == cost })
+    or cost > max_cost
+    or (matches.size == capacity and every found in matches { beats(found, word, cost) })
+}
+
+pub spec fn Shortlist.is_fair_to(self, word: [Char], cost: Int) -> Bool {
+  is_fair_to(@matches(), @max_cost, @capacity, word, cost)
+}
+
+// Whether this is `earlier`, with at most a match added, or put in the place of a worst one.
+pub spec fn Shortlist.improves_on(self, earlier: Shortlist) -> Bool {
+  @max_cost == earlier.max_cost
+    and @capacity == earlier.capacity
+    and (every found in earlier.matches() { @is_fair_to(found.word, found.cost) })
+    and if earlier.matches().size == @capacity {
+      @matches().size == @capacity
+        and every found in @matches() { not is_worse(found, earlier.matches()[0]) }
+    }
+}
 
 pub fn Shortlist.new(max_cost: u32, capacity: u32) -> Shortlist {
   Shortlist { max_cost, capacity, kept: Heap() }
@@ -25,12 +68,18 @@ pub fn Shortlist.limit(self) -> Limit {
 
 // Keeps a word if it's among the closest so far. It has to come after those already offered.
 pub fn Shortlist.offer(edit self, word: [Char], cost: Size) {
+  proved require every found in @matches() { found.word < word }
   claim @limit() <= (old self).limit()
+  claim @improves_on(old self) and @is_fair_to(word, cost)
+  claim every found in @matches() {
+    (old self).matches().has(found)
+      or (found.word == word and found.cost == cost and cost <= (old self).limit())
+  }
 
+  proof top_is_worst(@kept.items())
   if cost > @limit() { return }
 
   found = Match { word, cost: u32(cost) }
-  proof top_is_worst(@kept.items())
   if @kept.size < @capacity {
     proof worse_is_an_order(@kept.items() + [found])
     @kept.push(found, is_worse)
@@ -41,8 +90,17 @@ pub fn Shortlist.offer(edit self, word: [Char], cost: Size) {
 }
 
 pub fn Shortlist.best_first(self) -> List<Match> {
+  claim is_permutation(result, @matches()) and is_ranked(result)
+
   var matches = copy @kept.unordered()
+  proof worse_is_an_order(matches)
   matches.sort_with((a, b) => is_worse(b, a))
+  prove every later, found in matches {
+    every earlier in 0..later { beats(matches[earlier], found.word, found.cost) }
+  } by {
+    singles_differ(matches, earlier, later)
+  }
+
   matches
 }
 

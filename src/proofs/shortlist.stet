@@ -27,3 +27,26 @@ proof fn top_is_worst(matches: [Match]) {
   worse_is_an_order(matches)
   heap_root_is_minimum(matches, is_worse)
 }
+
+pub proof fn stays_fair(earlier: Shortlist, later: Shortlist, word: [Char], cost: Int) {
+  require later.improves_on(earlier)
+  claim if earlier.is_fair_to(word, cost) { later.is_fair_to(word, cost) }
+}
+
+// It's fair to leave out a word that's over the limit, if it comes after all the matches.
+pub proof fn over_the_limit_is_fair(shortlist: Shortlist, word: [Char], cost: Int) {
+  claim if cost > shortlist.limit() and every found in shortlist.matches() { found.word < word } {
+    shortlist.is_fair_to(word, cost)
+  }
+
+  top_is_worst(shortlist.matches())
+}
+
+proof fn singles_differ(matches: [Match], earlier: Int, later: Int) {
+  require 0 <= earlier < later < matches.size, matches.count_of(matches[later]) == 1
+  claim matches[earlier] != matches[later]
+
+  prove matches == matches[..later] + matches[later..]
+  prove matches[later..].count_of(matches[later]) > 0
+  prove matches[..later].count_of(matches[earlier]) > 0
+}
