@@ -1,10 +1,12 @@
 // The search itself, which seeks a word, weighs it, and leaps to the next key that could match.
 
-import ./distance { distance }
+import ./distance { distance, only_the_query_is_free }
 import ./index { Answer, SearchError, ask }
 import ./prices { Prices }
 import ./shortlist as ranking { Match, Shortlist, is_fair_to, is_ranked }
 import ./trail { Trail }
+
+part proofs/closest
 
 // Whether the index's answers so far fit with its having this word: it has never been asked for a
 // key at or before the word, and answered with a later word or with its end. That's true of every
@@ -48,6 +50,11 @@ pub fn closest(
     }
   }
 
+  // An exact match comes first.
+  claim if succeeds and count > 0 and index_may_have(query) {
+    result.size > 0 and result[0].word == query and result[0].cost == 0
+  }
+
   var shortlist = Shortlist.new(max_cost, count)
   var trail = Trail.new(prices, query, shortlist.limit()), key = List<Char>()
   loop {
@@ -85,5 +92,7 @@ pub fn closest(
     key = trail.leap(prices, word, shortlist.limit()) else break
   }
 
-  shortlist.best_first()
+  matches = shortlist.best_first()
+  proof exact_match_is_first(prices, query, matches, max_cost, count)
+  matches
 }

@@ -96,3 +96,11 @@ pub proof fn dead_end_is_too_far(
     prove distance(prices, query[..query.size], word[..depth]) > limit
   }
 }
+
+pub proof fn only_the_query_is_free(prices: Prices, query: [Char], word: [Char]) {
+  claim (distance(prices, query, word) == 0) == (query == word)
+
+  if query.size > 0 and word.size > 0 {
+    only_the_query_is_free(prices, query[..query.size - 1], word[..word.size - 1])
+  }
+}
