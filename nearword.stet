@@ -1,9 +1,10 @@
 // Finds near spellings in a sorted word index that it can only seek through.
 
 import ./src/closest { closest }
-import ./src/edits { Edit, edits_between }
+import ./src/edits { Edit, edits_between, leads_to, total }
 import ./src/index { Answer, SearchError, letters_in, text_of }
 import ./src/prices { Prices }
+import ./src/shortlist { Match }
 
 // How far a search looks, and how much it returns.
 pub data Limits {
@@ -14,6 +15,13 @@ pub data Limits {
 // A word of the index that's near the query. Its edits turn the query into it, from left to right,
 // and add up to its cost.
 pub data Suggestion { word: Text, cost: u32, edits: List<Edit> }
+
+spec fn Suggestion.explains(self, found: Match, prices: Prices, query: [Char]) -> Bool {
+  @word == text_of(found.word)
+    and @cost == found.cost
+    and leads_to(prices, @edits, query, 0, found.word)
+    and total(@edits) == @cost
+}
 
 // Returns the index's closest words to `query`, cheapest first, and in the index's order if they
 // tie. Only the query itself costs 0, so it comes first if the index has it.
@@ -26,6 +34,17 @@ export fn search(
   limits: Limits,
   seek: fn(Str) -> Answer,
 ) -> List<Suggestion> fails SearchError {
+  claim fails == (letters_in(query) is none or closest failed _)
+  claim if succeeds {
+    any closest(_, typed, max_cost, count, _) returned matches {
+      letters_in(query) == typed
+        and max_cost == limits.max_cost
+        and count == limits.max_suggestions
+        and result.size == matches.size
+        and every rank, found in matches { result[rank].explains(found, prices, typed) }
+    }
+  }
+
   typed = letters_in(query) else fail :bad_query
   matches = closest(prices, typed, limits.max_cost, limits.max_suggestions, seek)
   matches.map(found => Suggestion {

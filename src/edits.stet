@@ -1,7 +1,9 @@
 // Explains a suggestion, by finding the edits behind its cost.
 
-import ./distance { Row }
+import ./distance { Row, agree, distance, next_row_is_right }
 import ./prices { Prices }
+
+part proofs/edits
 
 // One letter typed for another.
 pub data Mistype { typed: Char, meant: Char }
@@ -20,15 +22,78 @@ pub data Edit {
   cost: u32,
 }
 
+// The position of the first letter of the query that's after this edit.
+spec fn Edit.end(self) -> Int {
+  if @change is :inserted(_) { @at } else { @at + 1 }
+}
+
+spec fn Edit.written(self) -> [Char] {
+  match @change {
+    :inserted(letter) => [letter]
+    :deleted(_) => []
+    :replaced(pair) | :substituted(pair) => [pair.meant]
+  }
+}
+
+// The edit names the letter that was really typed, and has the right kind and price.
+spec fn Edit.is_true(self, prices: Prices, query: [Char]) -> Bool {
+  @end() <= query.size and match @change {
+    :inserted(_) => @cost == prices.insertion
+    :deleted(typed) => typed == query[@at] and @cost == prices.deletion
+    :replaced(pair) | :substituted(pair) => pair.typed == query[@at]
+      and pair.typed != pair.meant
+      and @cost == prices.of_typing(pair.typed, pair.meant)
+      and (@change is :substituted(_)) == (prices.listed(pair.typed, pair.meant) is not none)
+  }
+}
+
+// Whether making the edits, from left to right, turns what's at and after `start` in the query into
+// `word`.
+pub spec fn leads_to(
+  prices: Prices,
+  edits: [Edit],
+  query: [Char],
+  start: Int,
+  word: [Char],
+) -> Bool {
+  decreases edits.size
+
+  if not 0 <= start <= query.size { return false }
+  first = edits.first() else return query[start..] == word
+  if first.at < start or not first.is_true(prices, query) { return false }
+
+  done = query[start..first.at] + first.written()
+  done.is_prefix_of(word) and leads_to(prices, edits[1..], query, first.end(), word[done.size..])
+}
+
+pub spec fn total(edits: [Edit]) -> Int { edits.sum(one => Int(one.cost)) }
+
+// No edits turn a query into a word for less than `distance` says.
+pub proof fn nothing_is_cheaper(prices: Prices, edits: [Edit], query: [Char], word: [Char]) {
+  require leads_to(prices, edits, query, 0, word)
+  claim distance(prices, query, word) <= total(edits)
+
+  rest_is_no_cheaper(prices, edits, query, 0, word, 0)
+}
+
 // Returns the cheapest edits that turn the query into a word, from left to right. `cost` is the
 // word's.
 pub fn edits_between(prices: Prices, query: [Char], word: [Char], cost: u32) -> List<Edit> {
-  var rows: List<Row> = [Row.start(prices, query, cost)]
-  for depth, letter in word { rows.push(rows[depth].next(prices, query, letter, cost)) }
+  proved require cost == distance(prices, query, word)
+  claim leads_to(prices, result, query, 0, word) and total(result) == cost
+
+  rows = rows_for(prices, query, word, cost)
 
   // Walk back from the last cell to the first, each time to a neighbor that explains its cost.
   var edits = List<Edit>(), column = query.size, depth = word.size
   while column > 0 or depth > 0 {
+    invariant column <= query.size and depth <= word.size
+    invariant leads_to(prices, edits.reversed(), query, column, word[depth..])
+    invariant total(edits.reversed()) + distance(prices, query[..column], word[..depth]) == cost
+
+    proof cell_is_least(prices, query, word, column, depth)
+    proof neighbors_are_right(prices, query, word, rows, column, depth, cost)
+    spec later = edits.reversed()
     here = rows[depth].cost(column)
     if column > 0 and depth > 0 {
       (typed, meant) = (query[column - 1], word[depth - 1])
@@ -46,13 +111,60 @@ pub fn edits_between(prices: Prices, query: [Char], word: [Char], cost: u32) -> 
     if depth > 0 and here == rows[depth - 1].cost(column) + prices.insertion {
       depth -= 1
       edits.push(Edit { at: column, change: :inserted(word[depth]), cost: u32(prices.insertion) })
+      proof step_back(
+        prices,
+        later,
+        edits.reversed(),
+        query,
+        column,
+        column,
+        word,
+        depth,
+        depth + 1,
+      )
     } else {
       column -= 1
       edits.push(Edit { at: column, change: :deleted(query[column]), cost: u32(prices.deletion) })
+      proof step_back(
+        prices,
+        later,
+        edits.reversed(),
+        query,
+        column,
+        column + 1,
+        word,
+        depth,
+        depth,
+      )
     }
   }
 
   edits.reversed()
+}
+
+// Returns the row for each prefix of the word.
+fn rows_for(prices: Prices, query: [Char], word: [Char], limit: u32) -> List<Row> {
+  claim result.size == word.size + 1
+  claim every depth, row in result { row.is_for(prices, query, word[..depth], limit) }
+
+  var rows: List<Row> = [Row.start(prices, query, limit)]
+  for depth, letter in word {
+    invariant rows.size == depth + 1
+    invariant every done, row in rows { row.is_for(prices, query, word[..done], limit) }
+
+    rows.push(rows[depth].next(prices, query, letter, limit))
+    proof next_row_is_right(
+      prices,
+      query,
+      word[..depth],
+      letter,
+      rows[depth],
+      rows[depth + 1],
+      limit,
+    )
+  }
+
+  rows
 }
 
 fn replacement(prices: Prices, at: Size, mistype: Mistype) -> Edit {
