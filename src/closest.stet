@@ -58,8 +58,11 @@ pub fn closest(
   var shortlist = Shortlist.new(max_cost, count)
   var trail = Trail.new(prices, query, shortlist.limit()), key = List<Char>()
   loop {
+    // The trail's rows stay good as the limit falls.
     invariant trail.query == query and trail.is_right(prices, shortlist.limit())
     invariant shortlist.max_cost == max_cost and shortlist.capacity == count
+
+    // The shortlist is the right answer for the part of the index that's before the key.
     invariant are_real(shortlist.matches(), prices, query)
     invariant every found in shortlist.matches() { found.word < key }
     invariant every other: List<Char> {
@@ -81,6 +84,7 @@ pub fn closest(
       ranking.over_the_limit_is_fair(earlier, other, distance(prices, query, other))
     }
 
+    // The leap only passes words that are over the limit, and those deserve no place.
     prove every other: List<Char> {
       if word < other and distance(prices, query, other) > shortlist.limit() {
         shortlist.is_fair_to(other, distance(prices, query, other))

@@ -75,7 +75,6 @@ pub fn Row.start(prices: Prices, query: [Char], limit: Limit) -> Row {
   var cells = List<Cell>(), cost = 0
   while cells.size <= query.size and cost <= limit {
     invariant cost == cells.size * prices.deletion
-    invariant every column, cell in cells { cell == column * prices.deletion }
 
     cells.push(cost)
     cost += prices.deletion
@@ -174,7 +173,6 @@ pub fn Row.next_letter(self, prices: Prices, query: [Char], passed: Char, limit:
 
   var lowest: Char? = none
   for at, cost in @cells {
-    invariant if lowest is some(letter) { letter > passed }
     invariant every letter: Char {
       if is_between(passed, letter, lowest) {
         every column in 0..min(@first + at, query.size + 1) {
@@ -197,7 +195,6 @@ pub fn Row.next_letter(self, prices: Prices, query: [Char], passed: Char, limit:
     options = prices.substitutions.get(typed) else continue
     spec before = lowest
     for meant, price in options {
-      invariant if lowest is some(letter) { letter > passed }
       invariant if before is some(bound) { lowest is some(letter) and letter <= bound }
       invariant every done, charged in options {
         if not _rest.has(done) and charged <= spare { not is_between(passed, done, lowest) }

@@ -40,6 +40,7 @@ pub fn Trail.move_to(edit self, prices: Prices, word: [Char], limit: Limit) -> C
   @letters.truncate(depth)
   @rows.truncate(depth + 1)
   while depth < word.size and not @rows[depth].is_hopeless() {
+    // The trail has got this far along the word.
     invariant depth <= word.size and @letters == word[..depth] and @is_right(prices, limit)
 
     row = @rows[depth].next(prices, @query, word[depth], limit)
@@ -78,6 +79,7 @@ pub fn Trail.leap(self, prices: Prices, word: [Char], limit: Limit) -> List<Char
   }
 
   for depth, row in reverse @rows {
+    // No longer prefix of the word has a higher letter left to try.
     invariant every deeper in depth..@rows.size { @is_closed(deeper, prices, word, none, limit) }
 
     // Any letter may follow the whole word. None is 0, so that stands for the word's end.

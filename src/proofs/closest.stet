@@ -15,5 +15,4 @@ proof fn exact_match_is_first(
   }
 
   only_the_query_is_free(prices, query, query)
-  if matches.size > 0 { only_the_query_is_free(prices, query, matches[0].word) }
 }

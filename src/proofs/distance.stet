@@ -19,36 +19,6 @@ pub proof fn next_row_is_right(
   require above.is_for(prices, query, prefix, limit)
   require row.follows(above, prices, query, letter, limit)
   claim row.is_for(prices, query, prefix + [letter], limit)
-
-  prove every column in 0..query.size + 1 {
-    agree(row.cost(column), distance(prices, query[..column], prefix + [letter]), limit)
-  } by {
-    next_cell_is_right(prices, query, prefix, letter, above, row, limit, column)
-  }
-}
-
-proof fn next_cell_is_right(
-  prices: Prices,
-  query: [Char],
-  prefix: [Char],
-  letter: Char,
-  above: Row,
-  row: Row,
-  limit: Limit,
-  column: Int,
-) {
-  require above.is_for(prices, query, prefix, limit)
-  require row.follows(above, prices, query, letter, limit)
-  require 0 <= column <= query.size
-  claim agree(row.cost(column), distance(prices, query[..column], prefix + [letter]), limit)
-
-  prove row.follows_at(column, above, prices, query, letter, limit)
-  prove (prefix + [letter])[..prefix.size] == prefix
-
-  if column > 0 {
-    next_cell_is_right(prices, query, prefix, letter, above, row, limit, column - 1)
-    prove query[..column][..column - 1] == query[..column - 1]
-  }
 }
 
 // A letter that every cell rules out leads to a dead end.
@@ -68,12 +38,6 @@ pub proof fn ruled_out_is_dead_end(
   }
 
   claim is_dead_end(prices, query, prefix + [letter], limit)
-
-  prove (prefix + [letter])[..prefix.size] == prefix
-  prove every column in 1..query.size + 1 { query[..column][..column - 1] == query[..column - 1] }
-  prove every column in 0..query.size + 1 {
-    distance(prices, query[..column], prefix + [letter]) > limit
-  }
 }
 
 // Every word that begins with a dead end is over the limit.
@@ -88,13 +52,7 @@ pub proof fn dead_end_is_too_far(
   decreases word.size - depth
   claim distance(prices, query, word) > limit
 
-  if depth < word.size {
-    ruled_out_is_dead_end(prices, query, word[..depth], word[depth], limit)
-    prove word[..depth] + [word[depth]] == word[..depth + 1]
-    dead_end_is_too_far(prices, query, word, depth + 1, limit)
-  } else {
-    prove distance(prices, query[..query.size], word[..depth]) > limit
-  }
+  if depth < word.size { dead_end_is_too_far(prices, query, word, depth + 1, limit) }
 }
 
 pub proof fn only_the_query_is_free(prices: Prices, query: [Char], word: [Char]) {

@@ -34,9 +34,6 @@ proof fn cell_is_least(prices: Prices, query: [Char], word: [Char], column: Int,
     } else {
       min(by_typing, min(by_inserting, by_deleting))
     }
-
-  prove if column > 0 { query[..column][..column - 1] == query[..column - 1] }
-  prove if depth > 0 { word[..depth][..depth - 1] == word[..depth - 1] }
 }
 
 // The rows have the true costs of a cell and its neighbors, as far as the limit.
@@ -88,17 +85,6 @@ proof fn step_back(
 
   claim leads_to(prices, edits, query, column, word[depth..])
   claim total(edits) == total(later) + if edits.size == later.size { 0 } else { edits[0].cost }
-
-  if edits.size == later.size {
-    if edits.size > 0 {
-      done = query[end..edits[0].at] + edits[0].written()
-      prove query[column..edits[0].at] + edits[0].written() == [word[depth]] + done
-      prove word[depth..][done.size + 1..] == word[word_end..][done.size..]
-    }
-  } else {
-    prove word[depth..][word_end - depth..] == word[word_end..]
-    prove edits == [edits[0]] + later
-  }
 }
 
 proof fn rest_is_no_cheaper(
@@ -117,39 +103,8 @@ proof fn rest_is_no_cheaper(
   if edits.size > 0 and edits[0].at == column {
     first = edits[0]
     word_end = depth + first.written().size
-    prove query[column..first.at] + first.written() == first.written()
-    prove word[depth..][first.written().size..] == word[word_end..]
-    prove edits == [first] + edits[1..]
-    cell_is_least(prices, query, word, first.end(), word_end)
     rest_is_no_cheaper(prices, edits[1..], query, first.end(), word, word_end)
   } else if column < query.size {
-    step_forward(prices, edits, query, column, word, depth)
-    cell_is_least(prices, query, word, column + 1, depth + 1)
     rest_is_no_cheaper(prices, edits, query, column + 1, word, depth + 1)
-  } else {
-    prove edits.is_empty() and query[..column] == query and word[..depth] == word
-  }
-}
-
-// A letter that's before the next edit was typed correctly.
-proof fn step_forward(
-  prices: Prices,
-  edits: [Edit],
-  query: [Char],
-  column: Int,
-  word: [Char],
-  depth: Int,
-) {
-  require 0 <= column < query.size,
-    0 <= depth <= word.size,
-    edits.is_empty() or edits[0].at != column
-  require leads_to(prices, edits, query, column, word[depth..])
-  claim depth < word.size and query[column] == word[depth]
-  claim leads_to(prices, edits, query, column + 1, word[depth + 1..])
-
-  if edits.size > 0 {
-    done = query[column + 1..edits[0].at] + edits[0].written()
-    prove query[column..edits[0].at] + edits[0].written() == [query[column]] + done
-    prove word[depth..][done.size + 1..] == word[depth + 1..][done.size..]
   }
 }

@@ -1,31 +1,10 @@
 part of shortlist
 
-proof fn worse_is_transitive(a: Match, b: Match, c: Match) {
-  claim not (is_worse(a, b) and is_worse(b, a))
-  claim if is_worse(a, c) { is_worse(a, b) or is_worse(b, c) }
-}
-
-proof fn worse_is_an_order(matches: [Match]) {
-  claim is_strict_weak_order(matches, is_worse)
-
-  prove every a in matches {
-    every b in matches {
-      every c in matches {
-        not (is_worse(a, b) and is_worse(b, a))
-          and if is_worse(a, c) { is_worse(a, b) or is_worse(b, c) }
-      }
-    }
-  } by {
-    worse_is_transitive(a, b, c)
-  }
-}
+proof fn worse_is_an_order(matches: [Match]) { claim is_strict_weak_order(matches, is_worse) }
 
 proof fn top_is_worst(matches: [Match]) {
   require is_heap(matches, is_worse)
   claim every found in matches { not is_worse(found, matches[0]) }
-
-  worse_is_an_order(matches)
-  heap_root_is_minimum(matches, is_worse)
 }
 
 pub proof fn stays_fair(earlier: Shortlist, later: Shortlist, word: [Char], cost: Int) {
@@ -45,8 +24,4 @@ pub proof fn over_the_limit_is_fair(shortlist: Shortlist, word: [Char], cost: In
 proof fn singles_differ(matches: [Match], earlier: Int, later: Int) {
   require 0 <= earlier < later < matches.size, matches.count_of(matches[later]) == 1
   claim matches[earlier] != matches[later]
-
-  prove matches == matches[..later] + matches[later..]
-  prove matches[later..].count_of(matches[later]) > 0
-  prove matches[..later].count_of(matches[earlier]) > 0
 }

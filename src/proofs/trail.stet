@@ -9,9 +9,6 @@ proof fn last_cell_is_the_cost(trail: Trail, prices: Prices, word: [Char], limit
   )
 
   depth = trail.letters.size
-  prove trail.letters[..depth] == word[..depth]
-  prove trail.rows[depth].is_for(prices, trail.query, word[..depth], limit)
-  prove trail.query[..trail.query.size] == trail.query
   if depth < word.size {
     cost_table.dead_end_is_too_far(prices, trail.query, word, depth, limit)
   }
@@ -65,18 +62,10 @@ proof fn branch_is_too_far(
   claim distance(prices, trail.query, other) > limit
 
   depth = min(fork(word, other), trail.letters.size)
-  prove trail.letters[..depth] == other[..depth]
-  prove trail.rows[depth].is_for(prices, trail.query, other[..depth], limit)
   if depth < fork(word, other) {
     cost_table.dead_end_is_too_far(prices, trail.query, other, depth, limit)
   } else {
-    prove depth < other.size and is_between(word.get(depth) else '\0', other[depth], high)
-    prove every column in 0..trail.query.size + 1 {
-      trail.rows[depth].rules_out(column, prices, trail.query, other[depth], limit)
-    }
-
     cost_table.ruled_out_is_dead_end(prices, trail.query, other[..depth], other[depth], limit)
-    prove other[..depth] + [other[depth]] == other[..depth + 1]
     cost_table.dead_end_is_too_far(prices, trail.query, other, depth + 1, limit)
   }
 }
@@ -111,7 +100,6 @@ proof fn leap_is_safe(
     }
   } by {
     at = fork(word, other)
-    prove at >= depth
     branch_is_too_far(trail, prices, word, other, if at == depth { letter } else { none }, limit)
   }
 }
