@@ -75,24 +75,11 @@ pub fn closest(
     spec earlier = shortlist
     cost = trail.move_to(prices, word, shortlist.limit())
     shortlist.offer(word, cost)
-    prove every other: List<Char> {
-      if index_may_have(other) and other <= word {
-        shortlist.is_fair_to(other, distance(prices, query, other))
-      }
-    } by {
-      ranking.stays_fair(earlier, shortlist, other, distance(prices, query, other))
-      ranking.over_the_limit_is_fair(earlier, other, distance(prices, query, other))
-    }
+    proof offer_is_fair(prices, query, earlier, shortlist)
+    proof limit_is_fair(prices, query, earlier)
 
     // The leap only passes words that are over the limit, and those deserve no place.
-    prove every other: List<Char> {
-      if word < other and distance(prices, query, other) > shortlist.limit() {
-        shortlist.is_fair_to(other, distance(prices, query, other))
-      }
-    } by {
-      ranking.over_the_limit_is_fair(shortlist, other, distance(prices, query, other))
-    }
-
+    proof limit_is_fair(prices, query, shortlist)
     key = trail.leap(prices, word, shortlist.limit()) else break
   }
 

@@ -111,31 +111,11 @@ pub fn edits_between(prices: Prices, query: [Char], word: [Char], cost: u32) -> 
     if depth > 0 and here == rows[depth - 1].cost(column) + prices.insertion {
       depth -= 1
       edits.push(Edit { at: column, change: :inserted(word[depth]), cost: u32(prices.insertion) })
-      proof step_back(
-        prices,
-        later,
-        edits.reversed(),
-        query,
-        column,
-        column,
-        word,
-        depth,
-        depth + 1,
-      )
+      proof step_back(prices, query, word, edits.reversed(), later, depth)
     } else {
       column -= 1
       edits.push(Edit { at: column, change: :deleted(query[column]), cost: u32(prices.deletion) })
-      proof step_back(
-        prices,
-        later,
-        edits.reversed(),
-        query,
-        column,
-        column + 1,
-        word,
-        depth,
-        depth,
-      )
+      proof step_back(prices, query, word, edits.reversed(), later, depth)
     }
   }
 
@@ -150,18 +130,11 @@ fn rows_for(prices: Prices, query: [Char], word: [Char], limit: u32) -> List<Row
   var rows: List<Row> = [Row.start(prices, query, limit)]
   for depth, letter in word {
     invariant rows.size == depth + 1
-    invariant every done, row in rows { row.is_for(prices, query, word[..done], limit) }
+    invariant every done in 0..rows.size { rows[done].is_for(prices, query, word[..done], limit) }
 
-    rows.push(rows[depth].next(prices, query, letter, limit))
-    proof next_row_is_right(
-      prices,
-      query,
-      word[..depth],
-      letter,
-      rows[depth],
-      rows[depth + 1],
-      limit,
-    )
+    row = rows[depth].next(prices, query, letter, limit)
+    proof next_row_is_right(prices, query, word[..depth], letter, rows[depth], row, limit)
+    rows.push(row)
   }
 
   rows

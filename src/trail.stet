@@ -1,7 +1,7 @@
 // Follows the search from word to word. Neighbors in a sorted index share a prefix, so the rows for
 // that prefix are kept, and only the rest are worked out.
 
-import ./distance as cost_table { Cell, Limit, Row, agree, distance, is_between, is_dead_end }
+import ./distance as cost_table { Cell, Limit, Row, agree, distance, is_between, next_row_is_right }
 import ./prices { Prices }
 
 part proofs/trail
@@ -44,15 +44,7 @@ pub fn Trail.move_to(edit self, prices: Prices, word: [Char], limit: Limit) -> C
     invariant depth <= word.size and @letters == word[..depth] and @is_right(prices, limit)
 
     row = @rows[depth].next(prices, @query, word[depth], limit)
-    proof cost_table.next_row_is_right(
-      prices,
-      @query,
-      @letters,
-      word[depth],
-      @rows[depth],
-      row,
-      limit,
-    )
+    proof next_row_is_right(prices, @query, @letters, word[depth], @rows[depth], row, limit)
     @rows.push(row)
     @letters.push(word[depth])
     depth += 1
@@ -82,7 +74,7 @@ pub fn Trail.leap(self, prices: Prices, word: [Char], limit: Limit) -> List<Char
     // No longer prefix of the word has a higher letter left to try.
     invariant every deeper in depth..@rows.size { @is_closed(deeper, prices, word, none, limit) }
 
-    // Any letter may follow the whole word. None is 0, so that stands for the word's end.
+    // Any letter may follow the whole word, and every letter is above 0.
     passed = if depth < word.size { word[depth] } else { '\0' }
     if row.next_letter(prices, @query, passed, limit) is some(letter) {
       key = word[..depth] + [letter]

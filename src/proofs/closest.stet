@@ -1,5 +1,27 @@
 part of closest
 
+proof fn offer_is_fair(prices: Prices, query: [Char], earlier: Shortlist, later: Shortlist) {
+  require later.improves_on(earlier)
+  claim every word: List<Char> {
+    if earlier.is_fair_to(word, distance(prices, query, word)) {
+      later.is_fair_to(word, distance(prices, query, word))
+    }
+  } by {
+    ranking.stays_fair(earlier, later, word, distance(prices, query, word))
+  }
+}
+
+proof fn limit_is_fair(prices: Prices, query: [Char], shortlist: Shortlist) {
+  claim every word: List<Char> {
+    if distance(prices, query, word) > shortlist.limit()
+        and every found in shortlist.matches() { found.word < word } {
+      shortlist.is_fair_to(word, distance(prices, query, word))
+    }
+  } by {
+    ranking.over_the_limit_is_fair(shortlist, word, distance(prices, query, word))
+  }
+}
+
 proof fn exact_match_is_first(
   prices: Prices,
   query: [Char],

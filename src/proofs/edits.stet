@@ -58,33 +58,20 @@ proof fn neighbors_are_right(
   }
 }
 
-// A step back passes a letter that was typed correctly, or else puts one edit in front.
+// A step back puts one edit in front of the later ones.
 proof fn step_back(
   prices: Prices,
-  later: [Edit],
-  edits: [Edit],
   query: [Char],
-  column: Int,
-  end: Int,
   word: [Char],
-  depth: Int,
-  word_end: Int,
+  edits: [Edit],
+  later: [Edit],
+  depth: Size,
 ) {
-  require 0 <= column <= end <= query.size, 0 <= depth <= word_end <= word.size
-  require leads_to(prices, later, query, end, word[word_end..])
-  require if edits.size == later.size {
-    edits == later and end == column + 1 and word_end == depth + 1 and query[column] == word[depth]
-  } else {
-    edits.size > 0
-      and edits[1..] == later
-      and edits[0].at == column
-      and edits[0].end() == end
-      and edits[0].is_true(prices, query)
-      and edits[0].written() == word[depth..word_end]
-  }
-
-  claim leads_to(prices, edits, query, column, word[depth..])
-  claim total(edits) == total(later) + if edits.size == later.size { 0 } else { edits[0].cost }
+  require edits.size > 0, edits[1..] == later, edits[0].is_true(prices, query)
+  require depth <= word.size, edits[0].written().is_prefix_of(word[depth..])
+  require leads_to(prices, later, query, edits[0].end(), word[depth + edits[0].written().size..])
+  claim leads_to(prices, edits, query, edits[0].at, word[depth..])
+  claim total(edits) == total(later) + edits[0].cost
 }
 
 proof fn rest_is_no_cheaper(
