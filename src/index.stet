@@ -17,23 +17,37 @@ pub type SearchError =
   | out_of_order(OutOfOrder)
   | unreadable_index  // The index answered `unreadable`.
 
+spec fn code_points(letters: [Char]) -> [Int] { letters.map(letter => Int(u32(letter))) }
+
 // Returns the letters of a word or a query, or none if it isn't text. A zero byte is refused so
 // that no key ever needs one, which would make C's string functions see a different key.
 pub fn letters_in(bytes: [u8]) -> List<Char>? {
+  claim (result is none) == (bytes.has(0) or not is_utf8(bytes))
+  claim if result is some(letters) { code_points(letters) == utf8_chars(bytes) }
+
   if bytes.has(0) { return none }
   text = try bytes.utf8()
   text.char_list()
 }
 
 pub fn text_of(letters: [Char]) -> Text {
+  claim utf8_chars(result) == code_points(letters)
+
   var text = ""
-  for letter in letters { text.push_char(letter) }
+  for at, letter in letters {
+    invariant utf8_chars(text) == code_points(letters[..at])
+
+    text.push_char(letter)
+  }
+
   text
 }
 
 // Returns the index's first word at or after `key`, or none at its end.
 pub fn ask(key: [Char], seek: fn(Str) -> Answer) -> List<Char>? fails SearchError {
   claim if succeeds and result is some(word) { word >= key }
+  claim fails == check_answer failed _
+  claim if succeeds { check_answer(key, _) returned result }
 
   check_answer(key, seek(text_of(key)))
 }

@@ -92,5 +92,9 @@ pub fn Prices.listed(self, typed: Char, meant: Char) -> Price? {
 
 // Returns the cost of typing one letter where the word has another, or 0 if they're the same.
 pub fn Prices.of_typing(self, typed: Char, meant: Char) -> Int {
+  claim (result == 0) == (typed == meant)
+  claim if typed != meant and @listed(typed, meant) is some(price) { result == price }
+  claim if typed != meant and @listed(typed, meant) is none { result == @replacement }
+
   if typed == meant { 0 } else { @listed(typed, meant) else @replacement }
 }
