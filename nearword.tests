@@ -103,7 +103,7 @@ test "it leaps to the letters that can still match" {
 }
 
 // A leap may try a letter that the teacher has made dearer than usual, so there are none here.
-test "it never seeks a prefix that can't match" (
+test "it never seeks a prefix that can't match, or one with a zero byte" (
   any_teacher: AnyTeacher,
   query: ShortWord,
   max_cost: Few,
@@ -114,6 +114,7 @@ test "it never seeks a prefix that can't match" (
   _ = search(teacher.prices(), spelled(query), Limits { max_cost, max_suggestions: 1000 }, key => {
     costs = List.filled_by(typed.size + 1, size => teacher.cost(typed[..size], key.char_list()))
     expect costs.any(cost => cost <= max_cost)
+    expect not key.has(0)
     first_from(crowded, key)
   })
 }
