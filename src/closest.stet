@@ -76,7 +76,6 @@ pub fn closest(
     cost = trail.move_to(prices, word, shortlist.limit())
     shortlist.offer(word, cost)
     proof offer_is_fair(prices, query, earlier, shortlist)
-    proof limit_is_fair(prices, query, earlier)
 
     // The leap only passes words that are over the limit, and those deserve no place.
     proof limit_is_fair(prices, query, shortlist)

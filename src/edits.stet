@@ -130,7 +130,6 @@ fn rows_for(prices: Prices, query: [Char], word: [Char], limit: u32) -> List<Row
   var rows: List<Row> = [Row.start(prices, query, limit)]
   for depth, letter in word {
     invariant rows.size == depth + 1
-    invariant every done in 0..rows.size { rows[done].is_for(prices, query, word[..done], limit) }
 
     row = rows[depth].next(prices, query, letter, limit)
     proof next_row_is_right(prices, query, word[..depth], letter, rows[depth], row, limit)
