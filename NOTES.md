@@ -17,3 +17,6 @@
 - Words that cost the same come in the index's order, and the earlier ones are kept if there isn't room for all.
 - Two letters in each other's place are two edits. No letter is edited twice, so substitutions don't chain.
 - No edit is free, since another word could then tie with an exact match.
+- The teacher's price for a substitution holds even if it's above that of an ordinary replacement.
+- An empty query is searched like any other, and finds the short words.
+- If several ways of editing cost the same, only one of them is shown.

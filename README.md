@@ -1,2 +1,104 @@
 # nearword
-A library for C programs that finds near spellings in a sorted word index. SPEC.md describes it.
+A library for C programs that finds near spellings in a sorted word index. The index stays yours, and only has to answer one question: what's the first word at or after this key? nearword leaps over the prefixes that can't match, and returns the closest words with the edits behind each. A teacher's table makes chosen substitutions cheap, so a pupil with no Ө key can type овол and find өвөл.
+
+## Try it
+This builds the library, and a small catalog program that calls it.
+```sh
+stet release nearword.stet --lib c -o out
+cc -O2 -iquote out hosts/c/catalog.c out/nearword_rt.c out/libnearword.a -pthread -o out/catalog
+out/catalog hosts/c/words.txt hosts/c/keyboard.txt уул
+```
+```text
+уул
+  уул (0)
+  үүл (4)
+    letter 1: у -> ү, from the table (2)
+    letter 2: у -> ү, from the table (2)
+  уур (10)
+    letter 3: л -> р (10)
+```
+
+## Call it
+out/nearword.h documents each type and error. This program prints `өвөл costs 4, in 2 edits`.
+```c
+#include <stdio.h>
+#include <string.h>
+#include "nearword.h"
+
+static const char *words[] = {"ном", "уул", "үүл", "өвөл", NULL};  // In strcmp's order.
+
+// Answers with the first word at or after the key, which has no zero byte at its end.
+static nearword_Answer seek(void *context, nearword_Str key) {
+  for (const char **word = context; *word; word++) {
+    if (strncmp(*word, key.data, key.size) < 0) continue;
+    return (nearword_Answer){.kind = nearword_Answer_word, .word = {(uint8_t *)*word, strlen(*word), 0}};
+  }
+  return (nearword_Answer){.kind = nearword_Answer_end};
+}
+
+int main(void) {
+  nearword_Costs costs = {.insertion = 10, .deletion = 10, .replacement = 10};
+  nearword_Substitution table[] = {{.typed = U'о', .meant = U'ө', .cost = 2}};
+  nearword_PricesOrPricesError prices = nearword_Prices_new(&costs, (nearword_SubstitutionSlice){table, 1});
+  if (prices.kind != nearword_PricesOrPricesError_ok) return 1;
+
+  nearword_Bytes query = {(const uint8_t *)"овол", strlen("овол")};
+  nearword_Limits limits = {.max_cost = 14, .max_suggestions = 5};
+  nearword_SuggestionListOrSearchError found = nearword_search(&prices.ok, query, &limits, seek, words);
+  nearword_drop_Prices(&prices.ok);
+  if (found.kind != nearword_SuggestionListOrSearchError_ok) {
+    nearword_drop_SearchError(&found.failed);
+    return 1;
+  }
+
+  for (size_t i = 0; i < found.ok.size; i++) {
+    nearword_Suggestion *s = &found.ok.data[i];
+    printf("%.*s costs %u, in %zu edits\n", (int)s->word.size, s->word.data, s->cost, s->edits.size);
+  }
+  nearword_drop_SuggestionList(&found.ok);
+  return 0;
+}
+```
+- **Sort the index by its UTF-8 bytes,** as `strcmp` does, and not in dictionary order. An answer that's before its key stops the search with `out_of_order`. An index that silently skips words, as a binary search of an unsorted list does, looks just like one that lacks them.
+- **A letter is a Unicode code point,** compared as it is. Put words and queries in the same form, such as lower-case NFC.
+- **Bad text is an error, and not a crash.** That's a query, or a word that the search reaches, which isn't UTF-8 or has a zero byte. If your index can't be read, answer `unreadable`.
+- **The process aborts** if memory runs out, or if C passes a value that its type can't have, such as a letter above U+10FFFF. `nearword_TRY`, in out/nearword_rt.h, lets you carry on.
+- Several threads may search with the same prices at once.
+
+`max_cost` decides the work. With 900,000 made-up words in memory, and ten suggestions:
+
+| `max_cost` allows | Seeks | Time |
+|-|-:|-:|
+| only the teacher's substitutions | 6 | 0.03 ms |
+| one ordinary edit | 750 | 0.7 ms |
+| two | 25,000 | 15 ms |
+
+A very high one can visit every word, and then takes time in proportion to the query's length too.
+
+## What's proved
+These hold of every search that returns, for any query, prices and limits.
+- **The suggestions are those that checking every word would give,** if the index answers truly. They come from the index, cheapest first, with ties in the index's order and no repeats. A word is left out only if it costs too much, or the list is full of words that rank ahead of it.
+- **An exact match comes first,** if the index has it and at least one suggestion was asked for.
+- **The edits turn the query into the word** and add up to its cost, and no other edits do it for less. Each is of one whole code point.
+- **The prices are the ones that were given.** They're refused exactly when an edit is free, a letter is substituted for itself, or two entries disagree.
+- **An answer that's out of order, unreadable or not text fails the search,** and so does a query that isn't text. Nothing else does.
+
+## What's only tested
+- That the search ends, and that it seeks no prefix that can't match. Proofs say that its leaps are safe, and not that they're long.
+- The call of `seek` itself: that it gets each key's UTF-8 with no zero byte, that its answer is the one that's checked, and that bytes sort as their letters do.
+- The details in an error, such as which entry of the table was refused.
+- The C side: the catalog program, searches in several threads, and a comparison with checking each of 900,000 words. test/hosts.sh runs those.
+
+A few indexes and ranges inside the library are checked at run time, and abort if they fail.
+
+## Where things are
+| File | What it has |
+|-|-|
+| nearword.stet | `search`, as C sees it |
+| src/prices.stet | The costs of edits, and the teacher's table |
+| src/closest.stet | The loop that seeks, weighs and leaps |
+| src/index.stet | The checks on what the index answers |
+| src/distance.stet, src/trail.stet | A word's cost, a row at a time, and where to leap next |
+| src/shortlist.stet, src/edits.stet | The closest few words, and the edits behind them |
+| src/model.tests | The slow, plain search that the tests compare with |
+| hosts/c/ | The catalog program, and the tests in C |
