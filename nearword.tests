@@ -1,5 +1,6 @@
 import ./src/index { OutOfOrder }
-import ./src/model { AnyTeacher, Letter, SmallLimit, Word, school, spelled }
+import ./src/model { AnyTeacher, Letter, SmallLimit, Teacher, Word, school, spelled }
+import ./src/prices { Costs, Substitution }
 
 type Few = u32 where it <= 6
 
@@ -87,11 +88,11 @@ test "no leap passes a near word in a crowded index" (
   expect words_and_costs(found) == teacher.closest(spelled(query), crowded, max_cost, count)
 }
 
-fn keys_asked(query: Str, limits: Limits) -> List<Text> {
+fn keys_asked(teacher: Teacher, words: [Text], query: Str, limits: Limits) -> List<Text> {
   var keys = List<Text>()
-  _ = search(school().prices(), query, limits, key => {
+  _ = search(teacher.prices(), query, limits, key => {
     keys.push(key)
-    first_from(catalog, key)
+    first_from(words, key)
   })
 
   keys
@@ -99,29 +100,79 @@ fn keys_asked(query: Str, limits: Limits) -> List<Text> {
 
 test "it leaps to the letters that can still match" {
   // The answers are аав, уул and үүл, so уур and үүр are never seen.
-  expect keys_asked("уул", Limits { ..generous, max_cost: 4 }) == ["", "у", "уү"]
+  expect keys_asked(school(), catalog, "уул", Limits { ..generous, max_cost: 4 }) == ["", "у", "уү"]
 }
 
-// A leap may try a letter that the teacher has made dearer than usual, so there are none here.
+test "it leaps over a letter that the teacher has made too dear" {
+  teacher = Teacher {
+    costs: Costs { insertion: 20, deletion: 20, replacement: 10 },
+    entries: [Substitution { typed: 'а', meant: 'б', cost: 15 }],
+  }
+
+  expect keys_asked(teacher, ["аа"], "аа", Limits { ..generous, max_cost: 10 }) == ["", "ав"]
+}
+
+test "a run of dear letters may cross Unicode's gap, or reach its end" {
+  teacher = Teacher {
+    costs: Costs { insertion: 20, deletion: 20, replacement: 10 },
+    entries: ['\u{d7ff}', '\u{e000}', '\u{10ffff}'].map(meant => Substitution {
+      typed: 'а',
+      meant,
+      cost: 15,
+    })[..],
+  }
+
+  keys =
+    keys_asked(teacher, ["\u{d7fe}б", "\u{10fffe}б"], "аа", Limits { ..generous, max_cost: 10 })
+  expect keys == ["", "\u{e001}"]
+}
+
+// Expects each key after the first to begin a word that could still get in, given the words that
+// the index has answered with so far.
+fn expect_no_wasted_seek(teacher: Teacher, words: [Text], query: Str, limits: Limits) {
+  keys = keys_asked(teacher, words, query, limits)
+  expect keys[0] == ""
+
+  var limit = Int(limits.max_cost), costs = List<Int>()
+  for at in 1..keys.size {
+    seen = words.first_where(word => word >= keys[at - 1]) else panic("it sought past the end")
+    costs.push(teacher.cost(query.char_list(), seen.char_list()))
+    costs.sort()
+    if costs.size >= limits.max_suggestions {
+      worst = costs.first_items(limits.max_suggestions).last() else 0
+      limit = min(limit, worst - 1)
+    }
+
+    expect keys[at] > seen and not keys[at].has(0)
+    expect teacher.least_cost_from(query.char_list(), keys[at].char_list()) <= limit
+  }
+}
+
 test "it never seeks a prefix that can't match, or one with a zero byte" (
   any_teacher: AnyTeacher,
   query: ShortWord,
   max_cost: Few,
 ) {
-  var teacher = any_teacher.teacher()
-  teacher.entries.retain(entry => entry.cost <= any_teacher.replacement)
-  typed = spelled(query).char_list()
-  _ = search(teacher.prices(), spelled(query), Limits { max_cost, max_suggestions: 1000 }, key => {
-    costs = List.filled_by(typed.size + 1, size => teacher.cost(typed[..size], key.char_list()))
-    expect costs.any(cost => cost <= max_cost)
-    expect not key.has(0)
-    first_from(crowded, key)
-  })
+  limits = Limits { max_cost, max_suggestions: 1000 }
+  expect_no_wasted_seek(any_teacher.teacher(), crowded, spelled(query), limits)
+}
+
+test "once the list is full, it only seeks a prefix that could beat the worst" (
+  any_teacher: AnyTeacher,
+  query: ShortWord,
+  listed: List<Word>,
+  max_cost: SmallLimit,
+  count: Few,
+) {
+  limits = Limits { max_cost, max_suggestions: count }
+  expect_no_wasted_seek(any_teacher.teacher(), crowded, spelled(query), limits)
+  expect_no_wasted_seek(any_teacher.teacher(), listed.map(spelled).sorted(), spelled(query), limits)
 }
 
 test "it stops once no later word could get in" {
   // The answers are аав, then нам, after which an ordinary edit is too dear, and then ном.
-  expect keys_asked("ном", Limits { ..generous, max_suggestions: 1 }) == ["", "аам", "но"]
+  expect keys_asked(school(), catalog, "ном", Limits { ..generous, max_suggestions: 1 })
+    == ["", "аам", "но"]
 }
 
 // Searches an index that gives these answers in turn, whatever it's asked.

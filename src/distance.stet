@@ -161,8 +161,8 @@ pub spec fn is_between(low: Char, letter: Char, high: Char?) -> Bool {
   low < letter and if high is some(end) { letter < end }
 }
 
-// Returns a letter above `passed` to try after this row's prefix, such that all the letters between
-// the two are hopeless there. Returns none if every letter above `passed` is.
+// Returns the lowest letter above `passed` that isn't hopeless after this row's prefix, or none if
+// they all are.
 pub fn Row.next_letter(self, prices: Prices, query: [Char], passed: Char, limit: Limit) -> Char? {
   claim if result is some(letter) { letter > passed }
   claim every letter: Char {
@@ -186,22 +186,49 @@ pub fn Row.next_letter(self, prices: Prices, query: [Char], passed: Char, limit:
 
     column = @first + at
     if spare < 0 or column >= query.size { continue }
-    if prices.replacement <= spare { return letter_after(passed) }
+    meant = next_affordable(prices, query[column], passed, spare) else continue
+    lowest = lower_of(lowest, meant)
+  }
 
-    // There's too little to spare for an ordinary edit, which leaves the letter that was typed, and
-    // the teacher's substitutions for it.
-    typed = query[column]
-    if typed > passed { lowest = lower_of(lowest, typed) }
-    options = prices.substitutions.get(typed) else continue
-    spec before = lowest
-    for meant, price in options {
-      invariant if before is some(bound) { lowest is some(letter) and letter <= bound }
-      invariant every done, charged in options {
-        if not _rest.has(done) and charged <= spare { not is_between(passed, done, lowest) }
+  lowest
+}
+
+// Returns the lowest letter above `passed` that `typed` can stand for at a cost of at most `spare`.
+fn next_affordable(prices: Prices, typed: Char, passed: Char, spare: Size) -> Char? {
+  claim if result is some(meant) { meant > passed and prices.of_typing(typed, meant) <= spare }
+  claim every meant: Char {
+    if is_between(passed, meant, result) { prices.of_typing(typed, meant) > spare }
+  }
+
+  // Any letter will do, apart from those that the teacher has made too dear.
+  if prices.replacement <= spare {
+    var meant = try letter_after(passed)
+    while prices.of_typing(typed, meant) > spare {
+      invariant meant > passed and every other: Char {
+        if passed < other < meant { prices.of_typing(typed, other) > spare }
       }
 
-      if meant > passed and price <= spare { lowest = lower_of(lowest, meant) }
+      meant = try letter_after(meant)
     }
+
+    return meant
+  }
+
+  // There's too little to spare for an ordinary replacement, which leaves the letter that was
+  // typed, and the teacher's substitutions for it.
+  var lowest: Char? = if typed > passed { typed } else { none }
+  options = prices.substitutions.get(typed) else return lowest
+  for meant, price in options {
+    invariant if typed > passed { lowest is some(letter) and letter <= typed }
+    invariant if lowest is some(letter) {
+      letter > passed and prices.of_typing(typed, letter) <= spare
+    }
+
+    invariant every done, charged in options {
+      if not _rest.has(done) and charged <= spare { not is_between(passed, done, lowest) }
+    }
+
+    if meant > passed and price <= spare { lowest = lower_of(lowest, meant) }
   }
 
   lowest

@@ -85,6 +85,12 @@ pub fn Teacher.cost(self, query: [Char], word: [Char]) -> Int {
   rest[0][0]
 }
 
+// The least that a word can cost if it begins with `prefix`. At best, it ends as the query does.
+pub fn Teacher.least_cost_from(self, query: [Char], prefix: [Char]) -> Int {
+  costs = List.filled_by(query.size + 1, start => @cost(query, prefix + query[start..]))
+  costs.min() else never
+}
+
 pub fn spelled(word: [Letter]) -> Text { word.map(letter => "{letter.char}").join("") }
 
 // Checks every word, and returns the closest with their costs.
