@@ -1,6 +1,6 @@
 // The search itself, which seeks a word, weighs it, and leaps to the next key that could match.
 
-import ./distance { distance, only_the_query_is_free }
+import ./distance { distance, is_dead_end, only_the_query_is_free }
 import ./index { Answer, SearchError, ask }
 import ./prices { Prices }
 import ./shortlist as ranking { Match, Shortlist, is_fair_to, is_ranked }
@@ -55,6 +55,17 @@ pub fn closest(
     result.size > 0 and result[0].word == query and result[0].cost == 0
   }
 
+  // After the first, each key begins some word that could still get in.
+  claim before ask(key, _) {
+    if ask called {
+      last Shortlist.limit returned limit
+        and limit <= max_cost
+        and not is_dead_end(prices, query, key, limit)
+    } else {
+      key.is_empty()
+    }
+  }
+
   var shortlist = Shortlist.new(max_cost, count)
   var trail = Trail.new(prices, query, shortlist.limit()), key = List<Char>()
   loop {
@@ -75,6 +86,7 @@ pub fn closest(
     spec earlier = shortlist
     cost = trail.move_to(prices, word, shortlist.limit())
     shortlist.offer(word, cost)
+    prove every found in shortlist.matches() { found.word <= word }
     proof offer_is_fair(prices, query, earlier, shortlist)
 
     // The leap only passes words that are over the limit, and those deserve no place.

@@ -33,6 +33,7 @@ pub spec fn distance(prices: Prices, query: [Char], word: [Char]) -> Int {
 
 // No start of the query can be turned into `prefix` within the limit.
 pub spec fn is_dead_end(prices: Prices, query: [Char], prefix: [Char], limit: Int) -> Bool {
+  opaque
   every column in 0..query.size + 1 { distance(prices, query[..column], prefix) > limit }
 }
 
@@ -57,9 +58,12 @@ pub fn Row.cost(self, column: Int) -> Cell {
   if @first <= column < @first + @cells.size { @cells[column - @first] } else { too_far }
 }
 
+// The row has no cell past the query's end.
+pub spec fn Row.fits(self, query: [Char]) -> Bool { @first + @cells.size <= query.size + 1 }
+
 // Whether this is the row for `prefix`, as far as the limit.
 pub spec fn Row.is_for(self, prices: Prices, query: [Char], prefix: [Char], limit: Int) -> Bool {
-  every column in 0..query.size + 1 {
+  @fits(query) and every column in 0..query.size + 1 {
     agree(@cost(column), distance(prices, query[..column], prefix), limit)
   }
 }
@@ -109,12 +113,15 @@ pub spec fn Row.follows(
   letter: Char,
   limit: Int,
 ) -> Bool {
-  every column in 0..query.size + 1 { @follows_at(column, above, prices, query, letter, limit) }
+  @fits(query) and every column in 0..query.size + 1 {
+    @follows_at(column, above, prices, query, letter, limit)
+  }
 }
 
 // Returns the row for this row's prefix followed by `letter`. The limit may be lower than this
 // row's was, but not higher.
 pub fn Row.next(self, prices: Prices, query: [Char], letter: Char, limit: Limit) -> Row {
+  proved require @fits(query)
   claim result.follows(self, prices, query, letter, limit)
 
   var row = Row { first: @first, cells: [] }
@@ -157,6 +164,11 @@ pub spec fn Row.rules_out(
       or @cost(column) + prices.of_typing(query[column], letter) > limit)
 }
 
+// Some cell doesn't rule the letter out.
+pub spec fn Row.allows(self, prices: Prices, query: [Char], letter: Char, limit: Int) -> Bool {
+  any column in 0..query.size + 1 { not @rules_out(column, prices, query, letter, limit) }
+}
+
 pub spec fn is_between(low: Char, letter: Char, high: Char?) -> Bool {
   low < letter and if high is some(end) { letter < end }
 }
@@ -164,7 +176,8 @@ pub spec fn is_between(low: Char, letter: Char, high: Char?) -> Bool {
 // Returns the lowest letter above `passed` that isn't hopeless after this row's prefix, or none if
 // they all are.
 pub fn Row.next_letter(self, prices: Prices, query: [Char], passed: Char, limit: Limit) -> Char? {
-  claim if result is some(letter) { letter > passed }
+  proved require @fits(query)
+  claim if result is some(letter) { letter > passed and @allows(prices, query, letter, limit) }
   claim every letter: Char {
     if is_between(passed, letter, result) {
       every column in 0..query.size + 1 { @rules_out(column, prices, query, letter, limit) }
@@ -173,6 +186,10 @@ pub fn Row.next_letter(self, prices: Prices, query: [Char], passed: Char, limit:
 
   var lowest: Char? = none
   for at, cost in @cells {
+    invariant if lowest is some(letter) {
+      letter > passed and @allows(prices, query, letter, limit)
+    }
+
     invariant every letter: Char {
       if is_between(passed, letter, lowest) {
         every column in 0..min(@first + at, query.size + 1) {

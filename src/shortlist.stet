@@ -70,6 +70,7 @@ pub fn Shortlist.limit(self) -> Limit {
 pub fn Shortlist.offer(edit self, word: [Char], cost: Size) {
   proved require every found in @matches() { found.word < word }
   claim @limit() <= (old self).limit()
+  claim (any found in @matches() { found.word == word }) == (cost <= (old self).limit())
   claim @improves_on(old self) and @is_fair_to(word, cost)
   claim every found in @matches() {
     (old self).matches().has(found)

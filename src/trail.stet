@@ -1,7 +1,9 @@
 // Follows the search from word to word. Neighbors in a sorted index share a prefix, so the rows for
 // that prefix are kept, and only the rest are worked out.
 
-import ./distance as cost_table { Cell, Limit, Row, agree, distance, is_between, next_row_is_right }
+import ./distance as cost_table {
+  Cell, Limit, Row, agree, distance, is_between, is_dead_end, next_row_is_right,
+}
 import ./prices { Prices }
 
 part proofs/trail
@@ -65,7 +67,8 @@ pub spec fn is_leapt(word: [Char], other: [Char], key: List<Char>?) -> Bool {
 // The key keeps as much of the word as it can, and then has one higher letter.
 pub fn Trail.leap(self, prices: Prices, word: [Char], limit: Limit) -> List<Char>? {
   proved require @is_right(prices, limit) and @is_at(word)
-  claim if result is some(key) { word < key }
+  claim if result is some(key) { word < key and not is_dead_end(prices, @query, key, limit) }
+  claim if result is some(key) and not word.has('\0') { not key.has('\0') }
   claim every other: List<Char> {
     if is_leapt(word, other, result) { distance(prices, @query, other) > limit }
   }
@@ -79,6 +82,7 @@ pub fn Trail.leap(self, prices: Prices, word: [Char], limit: Limit) -> List<Char
     if row.next_letter(prices, @query, passed, limit) is some(letter) {
       key = word[..depth] + [letter]
       proof leap_is_safe(self, prices, word, depth, letter, limit)
+      proof cost_table.allowed_is_no_dead_end(prices, @query, word[..depth], letter, row, limit)
       return key
     }
   }
