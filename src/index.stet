@@ -1,6 +1,8 @@
 // The edge between the caller's bytes and the search's letters. Nothing that the index says is
 // trusted until it has been checked here.
 
+part proofs/index
+
 // What the index says when it's asked for the first word at or after a key.
 pub type Answer =
   | word(List<u8>)  // Leave its capacity 0. It only has to last until the index is asked again.
@@ -19,11 +21,35 @@ pub type SearchError =
 
 spec fn code_points(letters: [Char]) -> [Int] { letters.map(letter => Int(u32(letter))) }
 
+pub spec fn is_text(bytes: [u8]) -> Bool { is_utf8(bytes) and not bytes.has(0) }
+
+// The letters that some UTF-8 stands for.
+pub spec fn letters_of(bytes: [u8]) -> [Char] {
+  opaque
+
+  claim result.size <= bytes.size
+  claim if is_utf8(bytes) { code_points(result) == utf8_chars(bytes) }
+  claim if is_utf8(bytes) { result.has('\0') == bytes.has(0) }
+
+  text = bytes.utf8() else return []
+  proof text_decodes(text)
+  text.chars.remaining()
+}
+
+// The index compares bytes and the search compares letters, and it makes no difference.
+pub proof fn letters_sort_as_bytes(a: [u8], b: [u8]) {
+  require is_utf8(a), is_utf8(b)
+  claim (letters_of(a) < letters_of(b)) == a.less(b)
+  claim (letters_of(a) == letters_of(b)) == (a == b)
+
+  encodings_sort_alike(a, b, letters_of(a), letters_of(b))
+}
+
 // Returns the letters of a word or a query, or none if it isn't text. A zero byte is refused so
 // that no key ever needs one, which would make C's string functions see a different key.
 pub fn letters_in(bytes: [u8]) -> List<Char>? {
-  claim (result is none) == (bytes.has(0) or not is_utf8(bytes))
-  claim if result is some(letters) { code_points(letters) == utf8_chars(bytes) }
+  claim (result is not none) == is_text(bytes)
+  claim if result is some(letters) { letters == letters_of(bytes) }
 
   if bytes.has(0) { return none }
   text = try bytes.utf8()
@@ -31,7 +57,7 @@ pub fn letters_in(bytes: [u8]) -> List<Char>? {
 }
 
 pub fn text_of(letters: [Char]) -> Text {
-  claim utf8_chars(result) == code_points(letters)
+  claim letters_of(result) == letters
 
   var text = ""
   for at, letter in letters {
@@ -40,6 +66,7 @@ pub fn text_of(letters: [Char]) -> Text {
     text.push_char(letter)
   }
 
+  proof one_decoding(text, letters)
   text
 }
 
@@ -52,7 +79,6 @@ pub fn ask(key: [Char], seek: fn(Str) -> Answer) -> List<Char>? fails SearchErro
   check_answer(key, seek(text_of(key)))
 }
 
-// Letters sort as their UTF-8 bytes do, so it makes no difference which of the two are compared.
 fn check_answer(key: [Char], answer: Answer) -> List<Char>? fails SearchError {
   claim (succeeds and result is none) == (answer is :end)
   claim if answer is :unreadable { fails :unreadable_index }
