@@ -2,7 +2,7 @@
 
 import ./src/closest { closest }
 import ./src/edits { Edit, edits_between, leads_to, total }
-import ./src/index { Answer, SearchError, letters_in, text_of }
+import ./src/index { Answer, SearchError, all_answers_are_usable, is_text, letters_in, text_of }
 import ./src/prices { Prices }
 import ./src/shortlist { Match }
 
@@ -34,7 +34,16 @@ export fn search(
   limits: Limits,
   seek: fn(Str) -> Answer,
 ) -> List<Suggestion> fails SearchError {
-  claim fails == (letters_in(query) is none or closest failed _)
+  // A bad query or a bad answer fails the search at once, and nothing else does.
+  claim succeeds == (is_text(query) and all_answers_are_usable())
+  claim if fails error {
+    if is_text(query) { error.describes_an_answer() } else { error is :bad_query }
+  }
+
+  claim before index.call_seek(key, _) {
+    is_text(query) and all_answers_are_usable() and is_text(key)
+  }
+
   claim if succeeds {
     any closest(_, typed, max_cost, count, _) returned matches {
       letters_in(query) == typed

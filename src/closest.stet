@@ -1,7 +1,7 @@
 // The search itself, which seeks a word, weighs it, and leaps to the next key that could match.
 
 import ./distance { distance, is_dead_end, only_the_query_is_free }
-import ./index { Answer, SearchError, ask }
+import ./index { Answer, SearchError, all_answers_are_usable, ask, is_text }
 import ./prices { Prices }
 import ./shortlist as ranking { Match, Shortlist, is_fair_to, is_ranked }
 import ./trail { Trail }
@@ -34,7 +34,9 @@ pub fn closest(
   seek: fn(Str) -> Answer,
 ) -> List<Match> fails SearchError {
   // A bad answer always stops the search.
-  claim succeeds == ask never failed
+  claim succeeds == all_answers_are_usable()
+  claim if fails error { error.describes_an_answer() }
+  claim before index.call_seek(key, _) { all_answers_are_usable() and is_text(key) }
 
   // The result is what checking every word would give.
   claim if succeeds { are_real(result, prices, query) and is_ranked(result) }
@@ -69,6 +71,8 @@ pub fn closest(
   var shortlist = Shortlist.new(max_cost, count)
   var trail = Trail.new(prices, query, shortlist.limit()), key = List<Char>()
   loop {
+    invariant all_answers_are_usable() and not key.has('\0')
+
     // The trail's rows stay good as the limit falls.
     invariant trail.query == query and trail.is_right(prices, shortlist.limit())
     invariant shortlist.max_cost == max_cost and shortlist.capacity == count
@@ -86,7 +90,6 @@ pub fn closest(
     spec earlier = shortlist
     cost = trail.move_to(prices, word, shortlist.limit())
     shortlist.offer(word, cost)
-    prove every found in shortlist.matches() { found.word <= word }
     proof offer_is_fair(prices, query, earlier, shortlist)
 
     // The leap only passes words that are over the limit, and those deserve no place.

@@ -21,7 +21,10 @@ pub type SearchError =
 
 spec fn code_points(letters: [Char]) -> [Int] { letters.map(letter => Int(u32(letter))) }
 
-pub spec fn is_text(bytes: [u8]) -> Bool { is_utf8(bytes) and not bytes.has(0) }
+pub spec fn is_text(bytes: [u8]) -> Bool {
+  opaque
+  is_utf8(bytes) and not bytes.has(0)
+}
 
 // The letters that some UTF-8 stands for.
 pub spec fn letters_of(bytes: [u8]) -> [Char] {
@@ -70,35 +73,59 @@ pub fn text_of(letters: [Char]) -> Text {
   text
 }
 
-// Returns the index's first word at or after `key`, or none at its end.
-pub fn ask(key: [Char], seek: fn(Str) -> Answer) -> List<Char>? fails SearchError {
-  claim if succeeds and result is some(word) { word >= key }
-  claim fails == check_answer failed _
-  claim if succeeds { check_answer(key, _) returned result }
-
-  check_answer(key, seek(text_of(key)))
+// Whether an answer is one that the search can go on from: the end, or text that isn't before the
+// key.
+pub spec fn Answer.is_usable(self, key: [u8]) -> Bool {
+  opaque
+  self is :end or (self is :word(word) and is_text(word) and not word.less(key))
 }
 
-fn check_answer(key: [Char], answer: Answer) -> List<Char>? fails SearchError {
-  claim (succeeds and result is none) == (answer is :end)
-  claim if answer is :unreadable { fails :unreadable_index }
-  claim if answer is :word(bytes) {
-    match letters_in(bytes) {
-      some(word) => if word < key { fails :out_of_order(_) } else { succeeds and result == word }
-      none => fails :bad_word(_)
-    }
-  }
+pub spec fn all_answers_are_usable() -> Bool {
+  every call_seek(key, _) returned answer { answer.is_usable(key) }
+}
 
-  match answer {
+// Whether this error says truly what's wrong with an answer.
+pub spec fn SearchError.describes(self, key: [u8], answer: Answer) -> Bool {
+  opaque
+  match self {
+    :bad_query => false
+    :bad_word(bytes) => answer is :word(word) and word == bytes and not is_text(word)
+    :out_of_order(report) => answer is :word(word)
+      and word.less(key)
+      and report.key.bytes == key
+      and report.word.bytes == word
+    :unreadable_index => answer is :unreadable
+  }
+}
+
+pub spec fn SearchError.describes_an_answer(self) -> Bool {
+  any call_seek(key, _) returned answer { @describes(key, answer) }
+}
+
+// Returns the index's first word at or after `key`, or none at its end.
+pub fn ask(key: [Char], seek: fn(Str) -> Answer) -> List<Char>? fails SearchError {
+  claim if succeeds and result is some(word) { word >= key and not word.has('\0') }
+  claim succeeds == all_answers_are_usable()
+  claim if fails error { error.describes_an_answer() }
+  claim before call_seek(text, _) { not call_seek called and letters_of(text) == key }
+
+  text = text_of(key)
+  match call_seek(text, seek) {
     :end => none
     :unreadable => fail :unreadable_index
     :word(bytes) => {
       word = letters_in(bytes) else fail :bad_word(bytes)
+      proof letters_sort_as_bytes(bytes, text)
       if word < key {
-        fail :out_of_order(OutOfOrder { key: text_of(key), word: text_of(word) })
+        report = OutOfOrder { key: text, word: text_of(word) }
+        proof letters_sort_as_bytes(bytes, report.word)
+        fail :out_of_order(report)
       }
 
       word
     }
   }
 }
+
+// A claim can't name the calls of a parameter, so every call of `seek` has to go through here.
+fn call_seek(key: Str, seek: fn(Str) -> Answer) -> Answer { seek(key) }

@@ -69,6 +69,7 @@ pub fn Shortlist.limit(self) -> Limit {
 // Keeps a word if it's among the closest so far. It has to come after those already offered.
 pub fn Shortlist.offer(edit self, word: [Char], cost: Size) {
   proved require every found in @matches() { found.word < word }
+  claim every found in @matches() { found.word <= word }
   claim @limit() <= (old self).limit()
   claim (any found in @matches() { found.word == word }) == (cost <= (old self).limit())
   claim @improves_on(old self) and @is_fair_to(word, cost)
