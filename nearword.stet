@@ -1,10 +1,16 @@
 // Finds near spellings in a sorted word index that it can only seek through.
 
 import ./src/closest { closest }
+import ./src/distance as cost_table { distance }
 import ./src/edits { Edit, edits_between, leads_to, total }
-import ./src/index { Answer, SearchError, all_answers_are_usable, is_text, letters_in, text_of }
+import ./src/index {
+  Answer, SearchError, all_answers_are_usable, index_gave, index_may_have, is_text, letters_in,
+  letters_of, text_of,
+}
 import ./src/prices { Prices }
-import ./src/shortlist { Match }
+import ./src/shortlist { Match, is_fair_to, is_ranked }
+
+part src/proofs/nearword
 
 // How far a search looks, and how much it returns.
 pub data Limits {
@@ -16,11 +22,43 @@ pub data Limits {
 // and add up to its cost.
 pub data Suggestion { word: Text, cost: u32, edits: List<Edit> }
 
-spec fn Suggestion.explains(self, found: Match, prices: Prices, query: [Char]) -> Bool {
-  @word == text_of(found.word)
-    and @cost == found.cost
-    and leads_to(prices, @edits, query, 0, found.word)
+// What a word costs, as a correction of the query.
+pub spec fn cost_of(prices: Prices, query: [u8], word: [u8]) -> Int {
+  distance(prices, letters_of(query), letters_of(word))
+}
+
+// The cost is the word's, and the edits lead to the word at that cost.
+pub spec fn Suggestion.is_true(self, prices: Prices, query: [u8]) -> Bool {
+  @cost == cost_of(prices, query, @word)
+    and leads_to(prices, @edits, letters_of(query), 0, letters_of(@word))
     and total(@edits) == @cost
+}
+
+// Whether this ranks ahead of a word: it's cheaper, or it ties and comes earlier in the index.
+pub spec fn Suggestion.beats(self, word: Str, cost: Int) -> Bool {
+  @cost < cost or (@cost == cost and @word.bytes.less(word))
+}
+
+// The suggestions are true, within the limits, and in order with no repeats.
+pub spec fn is_ranking(
+  suggestions: [Suggestion],
+  prices: Prices,
+  query: [u8],
+  limits: Limits,
+) -> Bool {
+  suggestions.size <= limits.max_suggestions and every rank, one in suggestions {
+    one.is_true(prices, query)
+      and one.cost <= limits.max_cost
+      and every earlier in 0..rank { suggestions[earlier].beats(one.word, one.cost) }
+  }
+}
+
+// A word is suggested, or costs too much, or the list is full of words that rank ahead of it.
+pub spec fn accounts_for(suggestions: [Suggestion], limits: Limits, word: Str, cost: Int) -> Bool {
+  (any one in suggestions { one.word == word })
+    or cost > limits.max_cost
+    or (suggestions.size == limits.max_suggestions
+      and every one in suggestions { one.beats(word, cost) })
 }
 
 // Returns the index's closest words to `query`, cheapest first, and in the index's order if they
@@ -44,21 +82,33 @@ export fn search(
     is_text(query) and all_answers_are_usable() and is_text(key)
   }
 
+  // The suggestions are those that checking every word would give.
+  claim if succeeds { is_ranking(result, prices, query, limits) }
   claim if succeeds {
-    any closest(_, typed, max_cost, count, _) returned matches {
-      letters_in(query) == typed
-        and max_cost == limits.max_cost
-        and count == limits.max_suggestions
-        and result.size == matches.size
-        and every rank, found in matches { result[rank].explains(found, prices, typed) }
+    every one in result { index_gave(letters_of(one.word)) }
+  }
+
+  claim every word: Text {
+    if succeeds and index_may_have(word) {
+      accounts_for(result, limits, word, cost_of(prices, query, word))
     }
+  }
+
+  // An exact match comes first.
+  claim if succeeds and limits.max_suggestions > 0 and index_may_have(query) {
+    result.size > 0 and result[0].word.bytes == query and result[0].cost == 0
   }
 
   typed = letters_in(query) else fail :bad_query
   matches = closest(prices, typed, limits.max_cost, limits.max_suggestions, seek)
-  matches.map(found => Suggestion {
+  suggestions = matches.map(found => Suggestion {
     word: text_of(found.word),
     cost: found.cost,
     edits: edits_between(prices, typed, found.word, found.cost),
   })
+
+  proof order_carries_over(matches, suggestions)
+  proof fairness_carries_over(matches, suggestions, prices, query, limits)
+  proof exact_match_is_first(suggestions, prices, query, limits)
+  suggestions
 }

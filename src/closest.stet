@@ -1,27 +1,19 @@
 // The search itself, which seeks a word, weighs it, and leaps to the next key that could match.
 
-import ./distance { distance, is_dead_end, only_the_query_is_free }
-import ./index { Answer, SearchError, all_answers_are_usable, ask, is_text }
+import ./distance { agree, distance, is_dead_end }
+import ./index {
+  Answer, SearchError, all_answers_are_usable, ask, index_gave, index_may_have, is_text, letters_of,
+}
 import ./prices { Prices }
 import ./shortlist as ranking { Match, Shortlist, is_fair_to, is_ranked }
-import ./trail { Trail }
+import ./trail { Trail, is_leapt }
 
 part proofs/closest
-
-// Whether the index's answers so far fit with its having this word: it has never been asked for a
-// key at or before the word, and answered with a later word or with its end. That's true of every
-// word in a sorted index.
-spec fn index_may_have(word: [Char]) -> Bool {
-  not word.has('\0') and every ask(key, _) returned answer {
-    if key <= word { answer is some(first) and first <= word }
-  }
-}
 
 // Each match came from the index, and has its true cost.
 spec fn are_real(matches: [Match], prices: Prices, query: [Char]) -> Bool {
   every found in matches {
-    found.cost == distance(prices, query, found.word)
-      and any ask(_, _) returned answer { answer == found.word }
+    found.cost == distance(prices, query, found.word) and index_gave(found.word)
   }
 }
 
@@ -45,16 +37,17 @@ pub fn closest(
   }
 
   claim if succeeds {
-    every word: List<Char> {
+    every word: Text {
       if index_may_have(word) {
-        is_fair_to(result, max_cost, count, word, distance(prices, query, word))
+        is_fair_to(
+          result,
+          max_cost,
+          count,
+          letters_of(word),
+          distance(prices, query, letters_of(word)),
+        )
       }
     }
-  }
-
-  // An exact match comes first.
-  claim if succeeds and count > 0 and index_may_have(query) {
-    result.size > 0 and result[0].word == query and result[0].cost == 0
   }
 
   // After the first, each key begins some word that could still get in.
@@ -80,9 +73,9 @@ pub fn closest(
     // The shortlist is the right answer for the part of the index that's before the key.
     invariant are_real(shortlist.matches(), prices, query)
     invariant every found in shortlist.matches() { found.word < key }
-    invariant every other: List<Char> {
-      if index_may_have(other) and other < key {
-        shortlist.is_fair_to(other, distance(prices, query, other))
+    invariant every other: Text {
+      if index_may_have(other) and letters_of(other) < key {
+        is_settled(prices, query, shortlist, other)
       }
     }
 
@@ -90,14 +83,15 @@ pub fn closest(
     spec earlier = shortlist
     cost = trail.move_to(prices, word, shortlist.limit())
     shortlist.offer(word, cost)
-    proof offer_is_fair(prices, query, earlier, shortlist)
+    proof offer_is_fair(prices, query, earlier, shortlist, word, cost)
 
     // The leap only passes words that are over the limit, and those deserve no place.
-    proof limit_is_fair(prices, query, shortlist)
-    key = trail.leap(prices, word, shortlist.limit()) else break
+    next = trail.leap(prices, word, shortlist.limit())
+    proof leap_is_fair(prices, query, shortlist, word, next)
+    key = next else break
   }
 
   matches = shortlist.best_first()
-  proof exact_match_is_first(prices, query, matches, max_cost, count)
+  proof sorting_is_fair(prices, query, shortlist, matches)
   matches
 }

@@ -102,15 +102,46 @@ pub spec fn SearchError.describes_an_answer(self) -> Bool {
   any call_seek(key, _) returned answer { @describes(key, answer) }
 }
 
+// Whether `seek` has answered with this word.
+pub spec fn index_gave(word: [Char]) -> Bool {
+  any call_seek(_, _) returned answer { answer.spells(word) }
+}
+
+pub spec fn Answer.spells(self, word: [Char]) -> Bool {
+  opaque
+  self is :word(bytes) and is_text(bytes) and letters_of(bytes) == word
+}
+
+// Whether the answers so far fit with the index's having this word, which is text: `seek` has never
+// gone past it. That's true of every word in a sorted index.
+pub spec fn index_may_have(word: [u8]) -> Bool {
+  is_text(word) and every call_seek(key, _) returned answer { not answer.skips(key, word) }
+}
+
+// The word is at or after the key, and yet the answer is a later word, or the end.
+pub spec fn Answer.skips(self, key: [u8], word: [u8]) -> Bool {
+  opaque
+  not word.less(key) and (self is :end or (self is :word(first) and word.less(first)))
+}
+
 // Returns the index's first word at or after `key`, or none at its end.
 pub fn ask(key: [Char], seek: fn(Str) -> Answer) -> List<Char>? fails SearchError {
   claim if succeeds and result is some(word) { word >= key and not word.has('\0') }
+  claim if succeeds and result is some(word) { index_gave(word) }
+  claim every other: Text {
+    if succeeds and index_may_have(other) and key <= letters_of(other) {
+      result is some(word) and word <= letters_of(other)
+    }
+  }
+
   claim succeeds == all_answers_are_usable()
   claim if fails error { error.describes_an_answer() }
   claim before call_seek(text, _) { not call_seek called and letters_of(text) == key }
 
   text = text_of(key)
-  match call_seek(text, seek) {
+  answer = call_seek(text, seek)
+  proof unskipped_words_follow(text, answer)
+  match answer {
     :end => none
     :unreadable => fail :unreadable_index
     :word(bytes) => {

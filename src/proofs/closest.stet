@@ -1,40 +1,76 @@
 part of closest
 
-proof fn offer_is_fair(prices: Prices, query: [Char], earlier: Shortlist, later: Shortlist) {
-  require later.improves_on(earlier)
-  claim every word: List<Char> {
-    if earlier.is_fair_to(word, distance(prices, query, word)) {
-      later.is_fair_to(word, distance(prices, query, word))
-    }
-  } by {
-    ranking.stays_fair(earlier, later, word, distance(prices, query, word))
-  }
+// The shortlist has treated this word of the index fairly.
+spec fn is_settled(prices: Prices, query: [Char], shortlist: Shortlist, word: [u8]) -> Bool {
+  opaque
+  shortlist.is_fair_to(letters_of(word), distance(prices, query, letters_of(word)))
 }
 
-proof fn limit_is_fair(prices: Prices, query: [Char], shortlist: Shortlist) {
-  claim every word: List<Char> {
-    if distance(prices, query, word) > shortlist.limit()
-        and every found in shortlist.matches() { found.word < word } {
-      shortlist.is_fair_to(word, distance(prices, query, word))
-    }
-  } by {
-    ranking.over_the_limit_is_fair(shortlist, word, distance(prices, query, word))
-  }
-}
-
-proof fn exact_match_is_first(
+proof fn offer_is_fair(
   prices: Prices,
   query: [Char],
-  matches: [Match],
-  max_cost: u32,
-  count: u32,
+  earlier: Shortlist,
+  later: Shortlist,
+  word: [Char],
+  cost: Int,
 ) {
-  require is_ranked(matches),
-    every found in matches { found.cost == distance(prices, query, found.word) }
-  claim if count > 0
-      and is_fair_to(matches, max_cost, count, query, distance(prices, query, query)) {
-    matches.size > 0 and matches[0].word == query and matches[0].cost == 0
+  require later.improves_on(earlier), later.is_fair_to(word, cost)
+  require agree(cost, distance(prices, query, word), earlier.limit())
+  require every found in earlier.matches() { found.word < word }
+  claim every other: Text {
+    if is_settled(prices, query, earlier, other) or letters_of(other) == word {
+      is_settled(prices, query, later, other)
+    }
+  } by {
+    ranking.over_the_limit_is_fair(earlier, word, distance(prices, query, word))
+    ranking.stays_fair(
+      earlier,
+      later,
+      letters_of(other),
+      distance(prices, query, letters_of(other)),
+    )
+  }
+}
+
+proof fn leap_is_fair(
+  prices: Prices,
+  query: [Char],
+  shortlist: Shortlist,
+  word: [Char],
+  next: List<Char>?,
+) {
+  require every found in shortlist.matches() { found.word <= word }
+  require every other: List<Char> {
+    if is_leapt(word, other, next) { distance(prices, query, other) > shortlist.limit() }
   }
 
-  only_the_query_is_free(prices, query, query)
+  claim every other: Text {
+    if is_text(other)
+        and word < letters_of(other)
+        and if next is some(key) { letters_of(other) < key } {
+      is_settled(prices, query, shortlist, other)
+    }
+  } by {
+    prove is_leapt(word, letters_of(other), next)
+    ranking.over_the_limit_is_fair(
+      shortlist,
+      letters_of(other),
+      distance(prices, query, letters_of(other)),
+    )
+  }
+}
+
+proof fn sorting_is_fair(prices: Prices, query: [Char], shortlist: Shortlist, matches: [Match]) {
+  require is_permutation(matches, shortlist.matches())
+  claim every word: Text {
+    if is_settled(prices, query, shortlist, word) {
+      is_fair_to(
+        matches,
+        shortlist.max_cost,
+        shortlist.capacity,
+        letters_of(word),
+        distance(prices, query, letters_of(word)),
+      )
+    }
+  }
 }

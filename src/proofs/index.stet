@@ -45,3 +45,16 @@ proof fn one_decoding(bytes: [u8], letters: [Char]) {
 
   encodings_sort_alike(bytes, bytes, letters_of(bytes), letters)
 }
+
+proof fn unskipped_words_follow(key: Str, answer: Answer) {
+  claim every other: Text {
+    if answer.is_usable(key)
+        and not answer.skips(key, other)
+        and letters_of(key) <= letters_of(other) {
+      answer is :word(first) and letters_of(first) <= letters_of(other)
+    }
+  } by {
+    letters_sort_as_bytes(other, key)
+    if answer is :word(first) { letters_sort_as_bytes(other, first) }
+  }
+}
