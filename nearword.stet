@@ -99,6 +99,18 @@ export fn search(
     result.size > 0 and result[0].word.bytes == query and result[0].cost == 0
   }
 
+  // Those answers are this `seek`'s.
+  claim if is_text(query) and index.is_always_usable(seek) { succeeds }
+  claim if succeeds {
+    every one in result { index.can_give(seek, letters_of(one.word)) }
+  }
+
+  claim every word: Text {
+    if succeeds and index.never_skips(seek, word) {
+      accounts_for(result, limits, word, cost_of(prices, query, word))
+    }
+  }
+
   typed = letters_in(query) else fail :bad_query
   matches = closest(prices, typed, limits.max_cost, limits.max_suggestions, seek)
   suggestions = matches.map(found => Suggestion {

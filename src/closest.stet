@@ -50,6 +50,23 @@ pub fn closest(
     }
   }
 
+  claim if index.is_always_usable(seek) { succeeds }
+  claim if succeeds {
+    every found in result { index.can_give(seek, found.word) }
+  }
+
+  claim every word: Text {
+    if succeeds and index.never_skips(seek, word) {
+      is_fair_to(
+        result,
+        max_cost,
+        count,
+        letters_of(word),
+        distance(prices, query, letters_of(word)),
+      )
+    }
+  }
+
   // After the first, each key begins some word that could still get in.
   claim before ask(key, _) {
     if ask called {
@@ -75,6 +92,13 @@ pub fn closest(
     invariant every found in shortlist.matches() { found.word < key }
     invariant every other: Text {
       if index_may_have(other) and letters_of(other) < key {
+        is_settled(prices, query, shortlist, other)
+      }
+    }
+
+    invariant every found in shortlist.matches() { index.can_give(seek, found.word) }
+    invariant every other: Text {
+      if index.never_skips(seek, other) and letters_of(other) < key {
         is_settled(prices, query, shortlist, other)
       }
     }

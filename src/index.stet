@@ -124,6 +124,20 @@ pub spec fn Answer.skips(self, key: [u8], word: [u8]) -> Bool {
   not word.less(key) and (self is :end or (self is :word(first) and word.less(first)))
 }
 
+// These three ask the same of `seek` itself, for every key. A claim that uses one only covers a
+// `seek` that has no state.
+pub spec fn is_always_usable(seek: fn(Str) -> Answer) -> Bool {
+  every key: Text { seek(key).is_usable(key) }
+}
+
+pub spec fn can_give(seek: fn(Str) -> Answer, word: [Char]) -> Bool {
+  any key: Text { seek(key).spells(word) }
+}
+
+pub spec fn never_skips(seek: fn(Str) -> Answer, word: [u8]) -> Bool {
+  is_text(word) and every key: Text { not seek(key).skips(key, word) }
+}
+
 // Returns the index's first word at or after `key`, or none at its end.
 pub fn ask(key: [Char], seek: fn(Str) -> Answer) -> List<Char>? fails SearchError {
   claim if succeeds and result is some(word) { word >= key and not word.has('\0') }
@@ -137,6 +151,14 @@ pub fn ask(key: [Char], seek: fn(Str) -> Answer) -> List<Char>? fails SearchErro
   claim succeeds == all_answers_are_usable()
   claim if fails error { error.describes_an_answer() }
   claim before call_seek(text, _) { not call_seek called and letters_of(text) == key }
+
+  claim if is_always_usable(seek) { succeeds }
+  claim if succeeds and result is some(word) { can_give(seek, word) }
+  claim every other: Text {
+    if succeeds and never_skips(seek, other) and key <= letters_of(other) {
+      result is some(word) and word <= letters_of(other)
+    }
+  }
 
   text = text_of(key)
   answer = call_seek(text, seek)

@@ -44,6 +44,10 @@ proof fn leap_is_fair(
     if is_leapt(word, other, next) { distance(prices, query, other) > shortlist.limit() }
   }
 
+  claim if next is some(key) and word < key {
+    every found in shortlist.matches() { found.word < key }
+  }
+
   claim every other: Text {
     if is_text(other)
         and word < letters_of(other)
