@@ -1,5 +1,8 @@
 // Finds near spellings in a sorted word index that it can only seek through.
 
+// A panic would abort the catalog's process.
+must not panic
+
 import ./src/closest { closest }
 import ./src/distance as cost_table { distance }
 import ./src/edits { Edit, edits_between, leads_to, total }
