@@ -102,6 +102,13 @@ export fn search(
     result.size > 0 and result[0].word.bytes == query and result[0].cost == 0
   }
 
+  // It seeks at most once for each word of the index, and once more.
+  claim before index.call_seek(_, _) {
+    every words: List<Text> {
+      if index.answers_come_from(words) { index.call_seek.calls.size <= words.size }
+    }
+  }
+
   // Those answers are this `seek`'s.
   claim if is_text(query) and index.is_always_usable(seek) { succeeds }
   claim if succeeds {

@@ -67,6 +67,13 @@ pub fn closest(
     }
   }
 
+  // No word is sought twice.
+  claim before index.call_seek(_, _) {
+    every words: List<Text> {
+      if index.answers_come_from(words) { index.call_seek.calls.size <= words.size }
+    }
+  }
+
   // After the first, each key begins some word that could still get in.
   claim before ask(key, _) {
     if ask called {
@@ -103,6 +110,11 @@ pub fn closest(
       }
     }
 
+    // Each seek so far has got past at least one of the index's words.
+    invariant every words: List<Text> {
+      if index.answers_come_from(words) { index.call_seek.calls.size <= count_before(words, key) }
+    }
+
     word = ask(key, seek) else break
     spec earlier = shortlist
     cost = trail.move_to(prices, word, shortlist.limit())
@@ -112,6 +124,7 @@ pub fn closest(
     // The leap only passes words that are over the limit, and those deserve no place.
     next = trail.leap(prices, word, shortlist.limit())
     proof leap_is_fair(prices, query, shortlist, word, next)
+    proof leap_passes_a_word(key, word, next)
     key = next else break
   }
 

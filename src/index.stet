@@ -124,6 +124,18 @@ pub spec fn Answer.skips(self, key: [u8], word: [u8]) -> Bool {
   not word.less(key) and (self is :end or (self is :word(first) and word.less(first)))
 }
 
+// Each word that `seek` has answered with is one of these.
+pub spec fn answers_come_from(words: [Text]) -> Bool {
+  every call_seek(_, _) returned answer { answer.is_from(words) }
+}
+
+pub spec fn Answer.is_from(self, words: [Text]) -> Bool {
+  opaque
+  if self is :word(bytes) {
+    any word in words { word.bytes == bytes }
+  }
+}
+
 // These three ask the same of `seek` itself, for every key. A claim that uses one only covers a
 // `seek` that has no state.
 pub spec fn is_always_usable(seek: fn(Str) -> Answer) -> Bool {
@@ -151,6 +163,13 @@ pub fn ask(key: [Char], seek: fn(Str) -> Answer) -> List<Char>? fails SearchErro
   claim succeeds == all_answers_are_usable()
   claim if fails error { error.describes_an_answer() }
   claim before call_seek(text, _) { not call_seek called and letters_of(text) == key }
+
+  claim call_seek.calls.size == 1
+  claim every words: List<Text> {
+    if succeeds and result is some(word) and answers_come_from(words) {
+      any listed in words { letters_of(listed) == word }
+    }
+  }
 
   claim if is_always_usable(seek) { succeeds }
   claim if succeeds and result is some(word) { can_give(seek, word) }

@@ -78,3 +78,22 @@ proof fn sorting_is_fair(prices: Prices, query: [Char], shortlist: Shortlist, ma
     }
   }
 }
+
+spec fn count_before(words: [Text], key: [Char]) -> Int {
+  opaque
+
+  claim 0 <= result <= words.size
+
+  words.count(word => letters_of(word) < key)
+}
+
+proof fn leap_passes_a_word(key: [Char], word: [Char], next: List<Char>?) {
+  claim every words: List<Text> {
+    if next is some(later)
+        and key <= word
+        and word < later
+        and any listed in words { letters_of(listed) == word } {
+      count_before(words, key) < count_before(words, later)
+    }
+  }
+}
