@@ -11,6 +11,8 @@ pub fn search_list(prices: Prices, query: [u8], limits: Limits, words: [Text]) -
     fails SearchError {
   proved require words.is_sorted() and every word in words { is_text(word) }
 
+  // `search` can't claim this for itself, since a host's `seek` might never return.
+  claim terminates
   claim succeeds == is_text(query)
   claim if succeeds { is_ranking(result, prices, query, limits) }
   claim if succeeds {

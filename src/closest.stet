@@ -88,6 +88,8 @@ pub fn closest(
   var shortlist = Shortlist.new(max_cost, count)
   var trail = Trail.new(prices, query, shortlist.limit()), key = List<Char>()
   loop {
+    decreases keys_after(key, longest_key)
+
     invariant all_answers_are_usable() and not key.has('\0')
 
     // The trail's rows stay good as the limit falls.
@@ -125,6 +127,7 @@ pub fn closest(
     next = trail.leap(prices, word, shortlist.limit())
     proof leap_is_fair(prices, query, shortlist, word, next)
     proof leap_passes_a_word(key, word, next)
+    proof if next is some(later) { fewer_keys_remain(key, later, longest_key) }
     key = next else break
   }
 

@@ -97,3 +97,36 @@ proof fn leap_passes_a_word(key: [Char], word: [Char], next: List<Char>?) {
     }
   }
 }
+
+// A `decreases` can't name the index, so it counts all the keys that there could be. That only
+// shows that nothing loops forever. It's the claim on the number of seeks that says how soon it
+// ends.
+const longest_key = 1 << 56
+const letter_count = 0x11_0000
+
+// How many keys have at most `room` letters.
+spec fn keys_within(room: Int) -> Int {
+  opaque
+
+  claim result >= 1
+
+  if room <= 0 { 1 } else { 1 + letter_count * keys_within(room - 1) }
+}
+
+// How many of those come after `key`.
+spec fn keys_after(key: [Char], room: Int) -> Int {
+  opaque
+
+  claim result >= 0
+  claim if key.size <= room { result < keys_within(room) }
+
+  first = key.first() else return keys_within(room) - 1
+  (letter_count - 1 - Int(u32(first))) * keys_within(room - 1) + keys_after(key[1..], room - 1)
+}
+
+proof fn fewer_keys_remain(key: [Char], later: [Char], room: Int) {
+  require key < later, key.size <= room, later.size <= room
+  claim keys_after(later, room) < keys_after(key, room)
+
+  if key.size > 0 and key[0] == later[0] { fewer_keys_remain(key[1..], later[1..], room - 1) }
+}
