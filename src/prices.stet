@@ -52,6 +52,22 @@ spec fn Prices.lists_exactly(self, entries: [Substitution]) -> Bool {
     }
 }
 
+// Whether this error says truly what's wrong. If it names an entry, that's the first bad one.
+spec fn PricesError.describes(self, costs: Costs, entries: [Substitution]) -> Bool {
+  match self {
+    :free_edit => costs.insertion == 0 or costs.deletion == 0 or costs.replacement == 0
+    :free_substitution(at) => is_first_unsound(entries, at) and entries[at].cost == 0
+    :same_letter(at) => is_first_unsound(entries, at) and entries[at].typed == entries[at].meant
+    :conflict(at) => is_first_unsound(entries, at)
+      and entries[at].cost > 0
+      and entries[at].typed != entries[at].meant
+  }
+}
+
+spec fn is_first_unsound(entries: [Substitution], at: Size) -> Bool {
+  at < entries.size and is_sound(entries[..at]) and not is_sound(entries[..at + 1])
+}
+
 // Checks the prices, and keeps a copy of them.
 export fn Prices.new(costs: Costs, entries: [Substitution]) -> Prices fails PricesError {
   claim succeeds
@@ -63,6 +79,7 @@ export fn Prices.new(costs: Costs, entries: [Substitution]) -> Prices fails Pric
   }
 
   claim if succeeds { result.lists_exactly(entries) }
+  claim if fails error { error.describes(costs, entries) }
 
   insertion = Price.of(costs.insertion) else fail :free_edit
   deletion = Price.of(costs.deletion) else fail :free_edit
