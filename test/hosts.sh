@@ -13,5 +13,8 @@ compile() {
 compile catalog
 sh hosts/c/test_catalog.sh dist/catalog
 
+compile test_edits
+dist/test_edits
+
 compile test_library
 dist/test_library 1000000
