@@ -77,6 +77,26 @@ static void test_faulty_indexes(void) {
   EXPECT(found.failed.kind == nearword_SearchError_unreadable_index);
 }
 
+// The error has its own copy of the word, since the index may reuse its buffer.
+static void test_bad_text(void) {
+  // These are "ном" in Windows-1251, half of a letter, an overlong "/", a surrogate, and U+110000.
+  const char *samples[] = {"\xed\xee\xec", "\xd0", "\xc0\xaf", "\xed\xa0\x80", "\xf4\x90\x80\x80"};
+  for (size_t i = 0; i < sizeof samples / sizeof *samples; i++) {
+    Cursor cursor = {0};
+    Found found = search(samples[i], 20, 5, seek_words, &cursor);
+    EXPECT(found.kind == nearword_SuggestionListOrSearchError_failed);
+    EXPECT(found.failed.kind == nearword_SearchError_bad_query && cursor.seeks == 0);
+
+    found = search("ном", 20, 5, seek_one, strcpy(cursor.buffer, samples[i]));
+    memset(cursor.buffer, 0, sizeof cursor.buffer);
+    EXPECT(found.kind == nearword_SuggestionListOrSearchError_failed);
+    EXPECT(found.failed.kind == nearword_SearchError_bad_word);
+    nearword_U8List word = found.failed.bad_word;
+    EXPECT(word.size == strlen(samples[i]) && memcmp(word.data, samples[i], word.size) == 0);
+    nearword_drop_SearchError(&found.failed);
+  }
+}
+
 static int compare_words(const void *a, const void *b) { return strcmp(a, b); }
 
 // Makes distinct words, in which the alphabet's first half is the more common.
@@ -232,6 +252,7 @@ int main(int argc, char **argv) {
   make_words(size);
 
   test_faulty_indexes();
+  test_bad_text();
 
   // There's room for no ordinary edits, for one and for two. Each allows any of the 35 letters, so it
   // multiplies the prefixes that can match, and so the seeks, by about that.
