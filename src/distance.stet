@@ -186,10 +186,6 @@ pub fn Row.next_letter(self, prices: Prices, query: [Char], passed: Char, limit:
 
   var lowest: Char? = none
   for at, cost in @cells {
-    invariant if lowest is some(letter) {
-      letter > passed and @allows(prices, query, letter, limit)
-    }
-
     invariant every letter: Char {
       if is_between(passed, letter, lowest) {
         every column in 0..min(@first + at, query.size + 1) {

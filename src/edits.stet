@@ -132,6 +132,8 @@ fn rows_for(prices: Prices, query: [Char], word: [Char], limit: u32) -> List<Row
     invariant rows.size == depth + 1
 
     row = rows[depth].next(prices, query, letter, limit)
+
+    // Each row is right because the one above it is.
     proof next_row_is_right(prices, query, word[..depth], letter, rows[depth], row, limit)
     rows.push(row)
   }

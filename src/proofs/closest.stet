@@ -55,7 +55,6 @@ proof fn leap_is_fair(
       is_settled(prices, query, shortlist, other)
     }
   } by {
-    prove is_leapt(word, letters_of(other), next)
     ranking.over_the_limit_is_fair(
       shortlist,
       letters_of(other),

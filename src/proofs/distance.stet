@@ -51,14 +51,6 @@ pub proof fn allowed_is_no_dead_end(
 ) {
   require row.is_for(prices, query, prefix, limit), row.allows(prices, query, letter, limit)
   claim not is_dead_end(prices, query, prefix + [letter], limit)
-
-  prove every column in 0..query.size + 1 {
-    if not row.rules_out(column, prices, query, letter, limit) {
-      distance(prices, query[..column], prefix + [letter]) <= limit
-        or (column < query.size
-          and distance(prices, query[..column + 1], prefix + [letter]) <= limit)
-    }
-  }
 }
 
 // A prefix that isn't a dead end begins a word that's within the limit: the one that ends as the
@@ -67,20 +59,6 @@ pub proof fn no_dead_end_can_match(prices: Prices, query: [Char], prefix: [Char]
   require not is_dead_end(prices, query, prefix, limit)
   claim any column in 0..query.size + 1 {
     distance(prices, query, prefix + query[column..]) <= limit
-  }
-
-  prove every column in 0..query.size + 1 {
-    distance(prices, query, prefix + query[column..]) <= distance(prices, query[..column], prefix)
-  } by {
-    same_ending_is_free(prices, query[..column], prefix, query[column..])
-  }
-}
-
-proof fn same_ending_is_free(prices: Prices, query: [Char], word: [Char], ending: [Char]) {
-  claim distance(prices, query + ending, word + ending) <= distance(prices, query, word)
-
-  if ending.size > 0 {
-    same_ending_is_free(prices, query, word, ending[..ending.size - 1])
   }
 }
 

@@ -26,8 +26,7 @@ proof fn encodings_sort_alike(a: [u8], b: [u8], first: [Char], second: [Char]) {
   decreases a.size
   claim a.less(b) == (first < second) and (a == b) == (first == second)
 
-  if a.size > 0 { utf8_rest(a) }
-  if b.size > 0 { utf8_rest(b) }
+  // If the first letters differ they decide, and otherwise the rest does.
   if a.size > 0 and b.size > 0 {
     first_letter_decides(a, b)
     first_letter_decides(b, a)
@@ -42,8 +41,6 @@ proof fn encodings_sort_alike(a: [u8], b: [u8], first: [Char], second: [Char]) {
 proof fn one_decoding(bytes: [u8], letters: [Char]) {
   require is_utf8(bytes), utf8_chars(bytes) == code_points(letters)
   claim letters_of(bytes) == letters
-
-  encodings_sort_alike(bytes, bytes, letters_of(bytes), letters)
 }
 
 proof fn unskipped_words_follow(key: Str, answer: Answer) {

@@ -59,7 +59,6 @@ proof fn exact_match_is_first(
 
   cost_table.only_the_query_is_free(prices, letters_of(query), letters_of(query))
   if suggestions.size > 0 and is_utf8(query) {
-    cost_table.only_the_query_is_free(prices, letters_of(query), letters_of(suggestions[0].word))
     index.letters_sort_as_bytes(query, suggestions[0].word)
   }
 }

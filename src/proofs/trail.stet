@@ -65,6 +65,7 @@ proof fn branch_is_too_far(
   if depth < fork(word, other) {
     cost_table.dead_end_is_too_far(prices, trail.query, other, depth, limit)
   } else {
+    // The letter where it leaves is ruled out, so no word that goes on from there can match.
     cost_table.ruled_out_is_dead_end(prices, trail.query, other[..depth], other[depth], limit)
     cost_table.dead_end_is_too_far(prices, trail.query, other, depth + 1, limit)
   }
