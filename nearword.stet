@@ -109,7 +109,8 @@ export fn search(
     }
   }
 
-  // Those answers are this `seek`'s.
+  // The claims above would hold if it asked some other function. These name `seek` itself, and so
+  // only cover one that has no state.
   claim if is_text(query) and index.is_always_usable(seek) { succeeds }
   claim if succeeds {
     every one in result { index.can_give(seek, letters_of(one.word)) }

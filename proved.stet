@@ -44,10 +44,8 @@ pub fn search_list(prices: Prices, query: [u8], limits: Limits, words: [Text]) -
 spec fn is_honest(words: [Text], key: Str, answer: Answer) -> Bool {
   opaque
   answer.is_usable(key)
-    and (every word in words { not answer.skips(key, word) })
-    and if answer is :word(first) {
-      any word in words { word.bytes == first }
-    }
+    and answer.is_from(words)
+    and every word in words { not answer.skips(key, word) }
 }
 
 fn first_from(words: [Text], key: Str) -> Answer {

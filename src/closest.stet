@@ -50,6 +50,7 @@ pub fn closest(
     }
   }
 
+  // The same, of `seek` itself.
   claim if index.is_always_usable(seek) { succeeds }
   claim if succeeds {
     every found in result { index.can_give(seek, found.word) }
@@ -67,7 +68,7 @@ pub fn closest(
     }
   }
 
-  // No word is sought twice.
+  // It seeks at most once for each word of the index, and once more.
   claim before index.call_seek(_, _) {
     every words: List<Text> {
       if index.answers_come_from(words) { index.call_seek.calls.size <= words.size }
@@ -105,6 +106,7 @@ pub fn closest(
       }
     }
 
+    // The same, of `seek` itself.
     invariant every found in shortlist.matches() { index.can_give(seek, found.word) }
     invariant every other: Text {
       if index.never_skips(seek, other) and letters_of(other) < key {

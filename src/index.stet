@@ -152,6 +152,7 @@ pub spec fn never_skips(seek: fn(Str) -> Answer, word: [u8]) -> Bool {
 
 // Returns the index's first word at or after `key`, or none at its end.
 pub fn ask(key: [Char], seek: fn(Str) -> Answer) -> List<Char>? fails SearchError {
+  // The result is the answer's word, and no word of the index lies between it and the key.
   claim if succeeds and result is some(word) { word >= key and not word.has('\0') }
   claim if succeeds and result is some(word) { index_gave(word) }
   claim every other: Text {
@@ -160,17 +161,19 @@ pub fn ask(key: [Char], seek: fn(Str) -> Answer) -> List<Char>? fails SearchErro
     }
   }
 
+  // It seeks once, for this key, and fails just if the answer is bad.
   claim succeeds == all_answers_are_usable()
   claim if fails error { error.describes_an_answer() }
   claim before call_seek(text, _) { not call_seek called and letters_of(text) == key }
-
   claim call_seek.calls.size == 1
+
   claim every words: List<Text> {
     if succeeds and result is some(word) and answers_come_from(words) {
       any listed in words { letters_of(listed) == word }
     }
   }
 
+  // The same, of `seek` itself.
   claim if is_always_usable(seek) { succeeds }
   claim if succeeds and result is some(word) { can_give(seek, word) }
   claim every other: Text {
