@@ -75,12 +75,13 @@ pub fn closest(
     }
   }
 
-  // After the first, each key begins some word that could still get in.
+  // After the first, each key begins some word that could still get into the list, as the last
+  // offer left it.
   claim before ask(key, _) {
     if ask called {
-      last Shortlist.limit returned limit
-        and limit <= max_cost
-        and not is_dead_end(prices, query, key, limit)
+      last Shortlist.offer(offered, _, _) returned _
+        and offered.limit() <= max_cost
+        and not is_dead_end(prices, query, key, offered.limit())
     } else {
       key.is_empty()
     }
