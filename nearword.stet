@@ -118,7 +118,7 @@ export fn search(
 
   claim every word: Text {
     if succeeds and index.never_skips(seek, word) {
-      accounts_for(result, limits, word, cost_of(prices, query, word))
+      index_may_have(word) and accounts_for(result, limits, word, cost_of(prices, query, word))
     }
   }
 

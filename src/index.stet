@@ -173,13 +173,11 @@ pub fn ask(key: [Char], seek: fn(Str) -> Answer) -> List<Char>? fails SearchErro
     }
   }
 
-  // The same, of `seek` itself.
+  // The answer is `seek`'s own.
   claim if is_always_usable(seek) { succeeds }
   claim if succeeds and result is some(word) { can_give(seek, word) }
-  claim every other: Text {
-    if succeeds and never_skips(seek, other) and key <= letters_of(other) {
-      result is some(word) and word <= letters_of(other)
-    }
+  claim every word: Text {
+    if succeeds and never_skips(seek, word) { index_may_have(word) }
   }
 
   text = text_of(key)
