@@ -12,6 +12,8 @@
 4. The edits that I'm shown turn my query into the word, and add up to its cost.
 5. An edit is of one whole letter, however many bytes that takes.
 6. If the index answers out of order, I get an error, and no suggestions.
+7. My search ends, and never aborts the catalog over what I typed or what the index answered.
+8. After its first seek, my search asks for no prefix that can't match.
 
 ## Other rules
 - Words that cost the same come in the index's order, and the earlier ones are kept if there isn't room for all.
@@ -19,4 +21,5 @@
 - No edit is free, since another word could then tie with an exact match.
 - The teacher's price for a substitution holds even if it's above that of an ordinary replacement.
 - An empty query is searched like any other, and finds the short words.
+- Every search starts by seeking the empty key, even if no suggestions were asked for.
 - If several ways of editing cost the same, only one of them is shown.

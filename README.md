@@ -2,7 +2,7 @@
 A library for C programs that finds near spellings in a sorted word index. The index stays yours, and only has to answer one question: what's the first word at or after this key? nearword leaps over the prefixes that can't match, and returns the closest words with the edits behind each. A teacher's table makes chosen substitutions cheap, so a pupil with no Ө key can type овол and find өвөл.
 
 ## Try it
-This builds the library, and a small catalog program that calls it.
+This builds the library, and a small catalog program that calls it. The first release takes a few minutes, since it proves the claims.
 ```sh
 stet release nearword.stet --lib c -o out
 cc -O2 -iquote out hosts/c/catalog.c out/nearword_rt.c out/libnearword.a -pthread -o out/catalog
@@ -76,25 +76,33 @@ int main(void) {
 A very high one can visit every word, and then takes time in proportion to the query's length too.
 
 ## What's proved
-These hold of every search that returns, for any query, prices and limits.
+These hold for any query, prices and limits. They speak of the keys that `seek` is given and the bytes that it answers with, in `strcmp`'s order, which is proved to be that of the letters too.
 - **The suggestions are those that checking every word would give,** if the index answers truly. They come from the index, cheapest first, with ties in the index's order and no repeats. A word is left out only if it costs too much, or the list is full of words that rank ahead of it.
 - **An exact match comes first,** if the index has it and at least one suggestion was asked for.
 - **The edits turn the query into the word** and add up to its cost, and no other edits do it for less. Each is of one whole code point.
-- **The prices are the ones that were given.** They're refused exactly when an edit is free, a letter is substituted for itself, or two entries disagree.
-- **An answer that's out of order, unreadable or not text fails the search,** and so does a query that isn't text. Nothing else does.
+- **The prices are the ones that were given.** They're refused exactly when an edit is free, a letter is substituted for itself, or two entries disagree. An error that names an entry names the first bad one.
+- **An answer that's out of order, unreadable or not text fails the search,** and so does a query that isn't text. Nothing else does. The error says truly what was wrong, and nothing is sought after it.
+- **A search of a list of words ends.** With any index, it seeks at most once for each word, and once more.
+- **It seeks no prefix that can't match.** The first key is empty. Each later one begins some possible word that's cheap enough to get into the list at that moment. No key has a zero byte.
+- **No check inside the library can fail,** and so abort the process.
+
+### Where the proofs stop
+- The claims see the calls of `seek` through a one-line helper. That it's your `seek` which answers, and that the search ends, are proved for a `seek` that has no state. One with a cursor or a buffer runs the same code, but for that those two are only tested.
+- They assume that `seek` returns, and doesn't start another search. They don't cover running out of memory or stack, or say how long a search takes.
+- A letter above U+10FFFF in the teacher's table is caught at run time, as it comes in from C, and aborts.
 
 ## What's only tested
-- That the search ends, and that it seeks no prefix that can't match. Proofs say that its leaps are safe, and not that they're long.
-- The call of `seek` itself: that it gets each key's UTF-8 with no zero byte, that its answer is the one that's checked, and that bytes sort as their letters do.
-- The details in an error, such as which entry of the table was refused.
-- The C side: the catalog program, searches in several threads, and a comparison with checking each of 900,000 words. test/hosts.sh runs those.
+- What C sees: each edit's kind, position, letters and cost, in letters of one to four bytes, and the errors.
+- The catalog program, searches in several threads, and a comparison with checking each of 900,000 words.
+- How many seeks a search of that index takes.
 
-A few indexes and ranges inside the library are checked at run time, and abort if they fail.
+test/hosts.sh runs those. After a change to a claim, also run slow/release.sh, since a release can refuse what `stet prove` accepts.
 
 ## Where things are
 | File | What it has |
 |-|-|
-| nearword.stet | `search`, as C sees it |
+| nearword.stet | `search`, as C sees it, and its claims |
+| proved.stet | What those claims add up to, for a sorted list of words |
 | src/prices.stet | The costs of edits, and the teacher's table |
 | src/closest.stet | The loop that seeks, weighs and leaps |
 | src/index.stet | The checks on what the index answers |
