@@ -97,6 +97,16 @@ static void test_bad_text(void) {
   }
 }
 
+// These are half of a UTF-16 pair, the number after Unicode's last, and a byte from a signed char.
+static void test_bad_letters(void) {
+  const uint32_t samples[] = {0xd83d, 0x110000, (uint32_t)(signed char)0xd0};
+  for (size_t i = 0; i < sizeof samples / sizeof *samples; i++) {
+    nearword_Substitution entries[] = {table[0], {U'у', samples[i], 2}};
+    nearword_PricesOrPricesError made = nearword_Prices_new(&costs, (nearword_SubstitutionSlice){entries, 2});
+    EXPECT(made.kind == nearword_PricesOrPricesError_failed);
+  }
+}
+
 static int compare_words(const void *a, const void *b) { return strcmp(a, b); }
 
 // Makes distinct words, in which the alphabet's first half is the more common.
@@ -253,6 +263,7 @@ int main(int argc, char **argv) {
 
   test_faulty_indexes();
   test_bad_text();
+  test_bad_letters();
 
   // There's room for no ordinary edits, for one and for two. Each allows any of the 35 letters, so it
   // multiplies the prefixes that can match, and so the seeks, by about that.
