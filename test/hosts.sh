@@ -3,6 +3,15 @@
 set -eu
 
 stet build --lib c nearword.stet -o dist/c
+
+# If an argument's type rules out a value that C can pass, as a Char or a Text does, its export tests
+# it on the way in, and aborts. `must not panic` doesn't cover that, but the header lists it.
+grep -q ' may stop: ' dist/c/nearword.h
+if grep ' may stop: .*entry point' dist/c/nearword.h; then
+  echo "An export has to take any value that C can pass, and fail if it's a bad one."
+  exit 1
+fi
+
 cc -O2 -c dist/c/nearword_rt.c -o dist/nearword_rt.o
 
 compile() {

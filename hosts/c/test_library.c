@@ -107,6 +107,24 @@ static void test_bad_letters(void) {
   }
 }
 
+// Puts a number in a table as the letter that's typed, and then as the one that's meant.
+static void expect_accepted_just_if_letter(uint32_t number) {
+  bool is_letter = number < 0xd800 || (number > 0xdfff && number <= 0x10ffff);
+  uint32_t other = number == 'a' ? 'b' : 'a';
+  nearword_Substitution entries[] = {{number, other, 2}, {other, number, 2}};
+  for (size_t i = 0; i < 2; i++) {
+    nearword_PricesOrPricesError made = nearword_Prices_new(&costs, (nearword_SubstitutionSlice){&entries[i], 1});
+    EXPECT((made.kind == nearword_PricesOrPricesError_ok) == is_letter);
+    if (is_letter) nearword_drop_Prices(&made.ok);
+  }
+}
+
+// Tries every number up to twice Unicode's size, and a spread of the rest.
+static void test_any_number_as_letter(void) {
+  for (uint32_t number = 0; number < 0x220000; number++) expect_accepted_just_if_letter(number);
+  for (uint32_t number = UINT32_MAX; number >= 0x220000; number -= 4099) expect_accepted_just_if_letter(number);
+}
+
 static int compare_words(const void *a, const void *b) { return strcmp(a, b); }
 
 // Makes distinct words, in which the alphabet's first half is the more common.
@@ -264,6 +282,7 @@ int main(int argc, char **argv) {
   test_faulty_indexes();
   test_bad_text();
   test_bad_letters();
+  test_any_number_as_letter();
 
   // There's room for no ordinary edits, for one and for two. Each allows any of the 35 letters, so it
   // multiplies the prefixes that can match, and so the seeks, by about that.
