@@ -12,7 +12,7 @@
 4. The edits that I'm shown turn my query into the word, and add up to its cost.
 5. An edit is of one whole letter, however many bytes that takes.
 6. If the index answers out of order, I get an error, and no suggestions.
-7. My search ends, and never aborts the catalog over what I typed or what the index answered.
+7. My search ends, and never aborts the catalog over what I typed, what the teacher listed or what the index answered.
 8. After its first seek, my search asks for no prefix that can't match.
 
 ## Other rules

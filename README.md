@@ -62,7 +62,7 @@ int main(void) {
 - **Sort the index by its UTF-8 bytes,** as `strcmp` does, and not in dictionary order. An answer that's before its key stops the search with `out_of_order`. An index that silently skips words, as a binary search of an unsorted list does, looks just like one that lacks them.
 - **A letter is a Unicode code point,** compared as it is. Put words and queries in the same form, such as lower-case NFC.
 - **Bad text is an error, and not a crash.** That's a query, or a word that the search reaches, which isn't UTF-8 or has a zero byte. If your index can't be read, answer `unreadable`.
-- **The process aborts** if memory runs out, or if C passes a value that its type can't have, such as a letter above U+10FFFF. `nearword_TRY`, in out/nearword_rt.h, lets you carry on.
+- **The process aborts** if memory runs out, or if `seek` answers with a `kind` that isn't in the header. `nearword_TRY`, in out/nearword_rt.h, lets you carry on.
 - Several threads may search with the same prices at once.
 
 `max_cost` decides the work. With 900,000 made-up words in memory, and ten suggestions:
@@ -80,7 +80,7 @@ These hold for any query, prices and limits. They speak of the keys that `seek` 
 - **The suggestions are those that checking every word would give,** if the index answers truly. They come from the index, cheapest first, with ties in the index's order and no repeats. A word is left out only if it costs too much, or the list is full of words that rank ahead of it.
 - **An exact match comes first,** if the index has it and at least one suggestion was asked for.
 - **The edits turn the query into the word** and add up to its cost, and no other edits do it for less. Each is of one whole code point.
-- **The prices are the ones that were given.** They're refused exactly when an edit is free, a letter is substituted for itself, or two entries disagree. An error that names an entry names the first bad one.
+- **The prices are the ones that were given.** They're refused exactly when an edit is free, an entry has a number that isn't a letter, a letter is substituted for itself, or two entries disagree. An error that names an entry names the first bad one.
 - **An answer that's out of order, unreadable or not text fails the search,** and so does a query that isn't text. Nothing else does. The error says truly what was wrong, and nothing is sought after it.
 - **A search of a list of words ends.** With any index, it seeks at most once for each word, and once more.
 - **It seeks no prefix that can't match.** The first key is empty. Each later one begins some possible word that's cheap enough to get into the list at that moment. No key has a zero byte.
@@ -89,7 +89,6 @@ These hold for any query, prices and limits. They speak of the keys that `seek` 
 ### Where the proofs stop
 - The claims see the calls of `seek` through a one-line helper. That it's your `seek` which answers, and that the search ends, are proved for a `seek` that has no state. One with a cursor or a buffer runs the same code, but for that those two are only tested.
 - They assume that `seek` returns, and doesn't start another search. They don't cover running out of memory or stack, or say how long a search takes.
-- A letter above U+10FFFF in the teacher's table is caught at run time, as it comes in from C, and aborts.
 
 ## What's only tested
 - What C sees: each edit's kind, position, letters and cost, in letters of one to four bytes, and the errors.

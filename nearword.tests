@@ -1,6 +1,6 @@
 import ./src/index { OutOfOrder }
-import ./src/model { AnyTeacher, Letter, SmallLimit, Teacher, Word, school, spelled }
-import ./src/prices { Costs, Substitution }
+import ./src/model { AnyTeacher, Letter, SmallLimit, Teacher, Word, entry, school, spelled }
+import ./src/prices { Costs }
 
 type Few = u32 where it <= 6
 
@@ -106,7 +106,7 @@ test "it leaps to the letters that can still match" {
 test "it leaps over a letter that the teacher has made too dear" {
   teacher = Teacher {
     costs: Costs { insertion: 20, deletion: 20, replacement: 10 },
-    entries: [Substitution { typed: 'а', meant: 'б', cost: 15 }],
+    entries: [entry('а', 'б', 15)],
   }
 
   expect keys_asked(teacher, ["аа"], "аа", Limits { ..generous, max_cost: 10 }) == ["", "ав"]
@@ -115,11 +115,7 @@ test "it leaps over a letter that the teacher has made too dear" {
 test "a run of dear letters may cross Unicode's gap, or reach its end" {
   teacher = Teacher {
     costs: Costs { insertion: 20, deletion: 20, replacement: 10 },
-    entries: ['\u{d7ff}', '\u{e000}', '\u{10ffff}'].map(meant => Substitution {
-      typed: 'а',
-      meant,
-      cost: 15,
-    })[..],
+    entries: ['\u{d7ff}', '\u{e000}', '\u{10ffff}'].map(meant => entry('а', meant, 15)),
   }
 
   keys =

@@ -49,8 +49,9 @@ test "the edits turn the query into the word, at the least cost" (
         _ = letters.remove(at)
       }
       :replaced(pair) | :substituted(pair) => {
-        is_listed =
-          teacher.entries.any(entry => (entry.typed, entry.meant) == (pair.typed, pair.meant))
+        is_listed = teacher.entries.any(
+          entry => (entry.typed, entry.meant) == (u32(pair.typed), u32(pair.meant))
+        )
         expect (change is :substituted(_)) == is_listed
         expect cost == teacher.charge(pair.typed, pair.meant) and letters[at] == pair.typed
         letters[at] = pair.meant

@@ -21,6 +21,14 @@ pub type SmallLimit = u32 where it <= 12
 
 pub fn letters_of(word: [Letter]) -> List<Char> { word.map(letter => letter.char) }
 
+pub fn entry(typed: Char, meant: Char, cost: u32) -> Substitution {
+  Substitution { typed: u32(typed), meant: u32(meant), cost }
+}
+
+fn find_entry(entries: [Substitution], typed: Char, meant: Char) -> Substitution? {
+  entries.first_where(one => one.typed == u32(typed) and one.meant == u32(meant))
+}
+
 // What a teacher gives the library.
 pub data Teacher { costs: Costs, entries: List<Substitution> }
 
@@ -36,9 +44,9 @@ pub data AnyTeacher {
 pub fn AnyTeacher.teacher(self) -> Teacher {
   var entries = List<Substitution>()
   for (typed, meant, cost) in @entries {
-    is_repeat = entries.any(entry => entry.typed == typed.char and entry.meant == meant.char)
+    is_repeat = find_entry(entries, typed.char, meant.char) is not none
     if typed == meant or is_repeat { continue }
-    entries.push(Substitution { typed: typed.char, meant: meant.char, cost })
+    entries.push(entry(typed.char, meant.char, cost))
   }
 
   Teacher {
@@ -51,10 +59,7 @@ pub fn AnyTeacher.teacher(self) -> Teacher {
 pub fn school() -> Teacher {
   Teacher {
     costs: Costs { insertion: 10, deletion: 10, replacement: 10 },
-    entries: [
-      Substitution { typed: 'о', meant: 'ө', cost: 2 },
-      Substitution { typed: 'у', meant: 'ү', cost: 2 },
-    ],
+    entries: [entry('о', 'ө', 2), entry('у', 'ү', 2)],
   }
 }
 
@@ -62,8 +67,7 @@ pub fn Teacher.prices(self) -> Prices { Prices.new(@costs, @entries) }
 
 pub fn Teacher.charge(self, typed: Char, meant: Char) -> Int {
   if typed == meant { return 0 }
-  entry = @entries.first_where(entry => entry.typed == typed and entry.meant == meant)
-  entry?.cost else @costs.replacement
+  find_entry(@entries, typed, meant)?.cost else @costs.replacement
 }
 
 // Fills in the whole table. Unlike the library, it works from the ends of the words.

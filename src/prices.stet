@@ -8,8 +8,9 @@ pub data Costs {
 }
 
 // An entry in the teacher's table: typing `typed` where the word has `meant` costs `cost`. It says
-// nothing about typing `meant` for `typed`.
-pub data Substitution { typed: Char, meant: Char, cost: u32 }
+// nothing about typing `meant` for `typed`. Each letter is a Unicode code point, which `Prices.new`
+// checks.
+pub data Substitution { typed: u32, meant: u32, cost: u32 }
 
 // Why prices were refused. A number is a position in the table, counted from 0.
 pub type PricesError =
@@ -17,6 +18,7 @@ pub type PricesError =
   | free_substitution(Size)  // This entry costs 0.
   | same_letter(Size)  // This entry substitutes a letter for itself.
   | conflict(Size)  // An earlier entry gives the same substitution another cost.
+  | not_a_letter(Size)  // This entry has a surrogate, or a number above U+10FFFF.
 
 pub type Price = Int where 1 <= it <= u32.max_value()
 
@@ -29,10 +31,14 @@ pub type Prices {
   pub readonly substitutions: Map<Char, Map<Char, Price>>,
 }
 
-// No entry is free, substitutes a letter for itself, or contradicts another.
+spec fn is_letter(number: u32) -> Bool { number < 0xd800 or 0xdfff < number <= 0x10_ffff }
+
+spec fn Substitution.has_letters(self) -> Bool { is_letter(@typed) and is_letter(@meant) }
+
+// Each entry has two different letters, isn't free, and contradicts no other.
 spec fn is_sound(entries: [Substitution]) -> Bool {
   every a in entries {
-    a.cost > 0 and a.typed != a.meant and every b in entries {
+    a.has_letters() and a.cost > 0 and a.typed != a.meant and every b in entries {
       if a.typed == b.typed and a.meant == b.meant { a.cost == b.cost }
     }
   }
@@ -41,12 +47,14 @@ spec fn is_sound(entries: [Substitution]) -> Bool {
 // Each entry is listed at its cost, and nothing else is listed.
 spec fn Prices.lists_exactly(self, entries: [Substitution]) -> Bool {
   (every entry in entries {
-    @listed(entry.typed, entry.meant) is some(price) and price == entry.cost
+    entry.has_letters()
+      and @listed(Char(entry.typed), Char(entry.meant)) is some(price)
+      and price == entry.cost
   })
     and every typed: Char {
       every meant: Char {
         if @listed(typed, meant) is not none {
-          any entry in entries { entry.typed == typed and entry.meant == meant }
+          any entry in entries { entry.typed == u32(typed) and entry.meant == u32(meant) }
         }
       }
     }
@@ -59,8 +67,10 @@ spec fn PricesError.describes(self, costs: Costs, entries: [Substitution]) -> Bo
     :free_substitution(at) => is_first_unsound(entries, at) and entries[at].cost == 0
     :same_letter(at) => is_first_unsound(entries, at) and entries[at].typed == entries[at].meant
     :conflict(at) => is_first_unsound(entries, at)
+      and entries[at].has_letters()
       and entries[at].cost > 0
       and entries[at].typed != entries[at].meant
+    :not_a_letter(at) => is_first_unsound(entries, at) and not entries[at].has_letters()
   }
 }
 
@@ -89,13 +99,13 @@ export fn Prices.new(costs: Costs, entries: [Substitution]) -> Prices fails Pric
   for at, entry in entries {
     invariant is_sound(entries[..at]) and prices.lists_exactly(entries[..at])
 
+    typed = Char.of(entry.typed) else fail :not_a_letter(at)
+    meant = Char.of(entry.meant) else fail :not_a_letter(at)
     price = Price.of(entry.cost) else fail :free_substitution(at)
-    if entry.typed == entry.meant { fail :same_letter(at) }
-    if prices.listed(entry.typed, entry.meant) is some(earlier) and earlier != price {
-      fail :conflict(at)
-    }
+    if typed == meant { fail :same_letter(at) }
+    if prices.listed(typed, meant) is some(earlier) and earlier != price { fail :conflict(at) }
 
-    prices.substitutions.get_or_insert(entry.typed, Map()).put(entry.meant, price)
+    prices.substitutions.get_or_insert(typed, Map()).put(meant, price)
   }
 
   prices

@@ -1,8 +1,6 @@
-const costs = Costs { insertion: 10, deletion: 10, replacement: 10 }
+import ./model { entry }
 
-fn entry(typed: Char, meant: Char, cost: u32) -> Substitution {
-  Substitution { typed, meant, cost }
-}
+const costs = Costs { insertion: 10, deletion: 10, replacement: 10 }
 
 test "a substitution has the teacher's price, in one direction" {
   prices = Prices.new(costs, [entry('о', 'ө', 2), entry('у', 'ү', 3), entry('у', 'ө', 4)])
@@ -27,6 +25,13 @@ test "no edit is free" {
 
 test "a letter can't be substituted for itself" {
   expect Prices.new(costs, [entry('о', 'о', 2)]) fails :same_letter(0)
+}
+
+test "a number that isn't a letter is refused" {
+  number: u32 = each(0xd800, 0xdfff, 0x11_0000, u32.max_value())
+  good = entry('о', 'ө', 2)
+  bad = each(Substitution { ..good, typed: number }, Substitution { ..good, meant: number })
+  expect Prices.new(costs, [good, bad]) fails :not_a_letter(1)
 }
 
 test "an entry may be repeated, but not with another cost" {

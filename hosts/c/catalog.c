@@ -124,7 +124,7 @@ static bool parse_substitution(const char *line, nearword_Substitution *entry) {
 
   unsigned long long cost = strtoull(digits, NULL, 10);
   *entry = (nearword_Substitution){.typed = typed[0], .meant = meant[0], .cost = (uint32_t)cost};
-  return cost <= UINT32_MAX && entry->typed <= 0x10ffff && entry->meant <= 0x10ffff;
+  return cost <= UINT32_MAX;
 }
 
 static _Noreturn void refuse_line(const char *line, const char *why) {
@@ -146,6 +146,7 @@ static nearword_Prices read_prices(const char *path) {
     case nearword_PricesError_free_substitution: refuse_line(lines.at[made.failed.free_substitution], "costs nothing");
     case nearword_PricesError_same_letter: refuse_line(lines.at[made.failed.same_letter], "has one letter twice");
     case nearword_PricesError_conflict: refuse_line(lines.at[made.failed.conflict], "contradicts an earlier one");
+    case nearword_PricesError_not_a_letter: refuse_line(lines.at[made.failed.not_a_letter], "has something that isn't a letter");
     default: abort();  // None of `costs` is 0.
     }
   }

@@ -104,6 +104,7 @@ static void test_bad_letters(void) {
     nearword_Substitution entries[] = {table[0], {U'у', samples[i], 2}};
     nearword_PricesOrPricesError made = nearword_Prices_new(&costs, (nearword_SubstitutionSlice){entries, 2});
     EXPECT(made.kind == nearword_PricesOrPricesError_failed);
+    EXPECT(made.failed.kind == nearword_PricesError_not_a_letter && made.failed.not_a_letter == 1);
   }
 }
 
