@@ -4,8 +4,9 @@ set -eu
 
 stet build --lib c nearword.stet -o dist/c
 
-# If an argument's type rules out a value that C can pass, as a Char or a Text does, its export tests
-# it on the way in, and aborts. `must not panic` doesn't cover that, but the header lists it.
+# If an argument's type rules out a value that C can pass, as a Char or a range does, its export tests
+# it on the way in, and aborts. `must not panic` doesn't cover that, but the header lists it. It
+# doesn't list the test of a Str's UTF-8, so test_library.c passes bad text.
 grep -q ' may stop: ' dist/c/nearword.h
 if grep ' may stop: .*entry point' dist/c/nearword.h; then
   echo "An export has to take any value that C can pass, and fail if it's a bad one."
