@@ -53,6 +53,22 @@ expect 1 "$scratch/words" "$here/keyboard.txt" ном <<END
 A word in the index isn't UTF-8.
 END
 
+# Notepad may begin a file with a byte order mark, and some spreadsheets end each line with just a CR.
+printf '\357\273\277өвөл\rүүл\r' > "$scratch/words"
+printf '\357\273\277о ө 2\rу ү 2\r' > "$scratch/table"
+expect 0 "$scratch/words" "$scratch/table" өвөл уүл <<END
+өвөл
+  өвөл (0)
+уүл
+  үүл (2)
+    letter 1: у -> ү, from the table (2)
+END
+
+printf 'ном\000ын\n' > "$scratch/words"
+expect 1 "$scratch/words" "$here/keyboard.txt" ном <<END
+$scratch/words has a zero byte. Save it as UTF-8 text.
+END
+
 # Takes a line to add to the teacher's table, and why it's refused.
 expect_refusal() {
   printf 'о ө 2\n%s\n' "$1" > "$scratch/table"
