@@ -69,6 +69,43 @@ expect 1 "$scratch/words" "$here/keyboard.txt" ном <<END
 $scratch/words has a zero byte. Save it as UTF-8 text.
 END
 
+# Copies its input's lines, with $1 before the first and $2 between them, and $3 after the last.
+save_as() {
+  before=$1
+  while read -r line; do
+    printf "$before%s" "$line"
+    before=$2
+  done
+
+  printf "$3"
+}
+
+# However the files were saved, every word and every substitution in them is used. The queries are
+# each word, and each word as it's typed without Ө and Ү, in the ways that the table allows for.
+mark='\357\273\277'
+queries=$(sed 'p; h; s/ө/о/g; s/ү/у/g; p; g; s/ө/у/g; s/ү/v/g' "$here/words.txt")
+"$catalog" "$here/words.txt" "$here/keyboard.txt" $queries > "$scratch/plain"
+for word in $(cat "$here/words.txt"); do grep -qx "  $word (0)" "$scratch/plain"; done
+for start in '' "$mark" '\n' "$mark\r\n"; do
+  # A mark between lines comes from joining files.
+  for between in '\n' '\r\n' '\r' '\n\r\n' "\r\n$mark"; do
+    for end in '' "$between"; do
+      save_as "$start" "$between" "$end" < "$here/words.txt" > "$scratch/words"
+      save_as "$start" "$between" "$end" < "$here/keyboard.txt" > "$scratch/table"
+      expect 0 "$scratch/words" "$scratch/table" $queries < "$scratch/plain"
+    done
+  done
+done
+
+# A zero byte is refused wherever it is, in either file.
+printf 'о ө 2\r\nу ү 2\r' > "$scratch/sound"
+for at in $(seq 0 "$(wc -c < "$scratch/sound")"); do
+  { head -c "$at" "$scratch/sound"; printf '\000'; tail -c "+$((at + 1))" "$scratch/sound"; } > "$scratch/damaged"
+  echo "$scratch/damaged has a zero byte. Save it as UTF-8 text." > "$scratch/refusal"
+  expect 1 "$scratch/damaged" "$here/keyboard.txt" ном < "$scratch/refusal"
+  expect 1 "$here/words.txt" "$scratch/damaged" ном < "$scratch/refusal"
+done
+
 # Takes a line to add to the teacher's table, and why it's refused.
 expect_refusal() {
   printf 'о ө 2\n%s\n' "$1" > "$scratch/table"
