@@ -23,3 +23,4 @@
 - An empty query is searched like any other, and finds the short words.
 - Every search starts by seeking the empty key, even if no suggestions were asked for.
 - If several ways of editing cost the same, only one of them is shown.
+- The catalog program reads UTF-8 files, whose lines end with LF, CR or both. It skips empty lines and a byte order mark at the start of a line, and refuses a file that has a zero byte.

@@ -3,7 +3,7 @@
 //     catalog WORDS TABLE QUERY...
 //
 // WORDS has a word on each line. TABLE is the teacher's, and each of its lines has the letter that's
-// typed, the letter that's meant, and a cost.
+// typed, the letter that's meant, and a cost. Both are UTF-8.
 #define _POSIX_C_SOURCE 200809L
 #include <inttypes.h>
 #include <locale.h>
@@ -89,23 +89,37 @@ static _Noreturn void give_up(const char *what) {
   exit(1);
 }
 
-// Returns the lines of a file that aren't empty.
+// A byte order mark isn't part of the text. Joining files can leave one at the start of any line.
+static const char *without_mark(const char *line) {
+  static const char mark[] = "\xef\xbb\xbf";
+  return strncmp(line, mark, strlen(mark)) == 0 ? line + strlen(mark) : line;
+}
+
+// Returns the lines of a file that aren't empty. A line may end with LF, CR or both.
 static Lines read_lines(const char *path) {
   FILE *file = fopen(path, "r");
   if (!file) give_up(path);
 
   Lines lines = {0};
-  char *line = NULL;
-  size_t line_room = 0, room = 0;
-  while (getline(&line, &line_room, file) >= 0) {
-    line[strcspn(line, "\r\n")] = '\0';
-    if (!*line) continue;
-    if (lines.count == room) lines.at = realloc(lines.at, (room = room * 2 + 16) * sizeof *lines.at);
-    if (!lines.at || !(lines.at[lines.count++] = strdup(line))) give_up(path);
+  char *text = NULL;
+  size_t text_room = 0, room = 0;
+  ssize_t size;
+  while ((size = getline(&text, &text_room, file)) >= 0) {
+    if (memchr(text, 0, size)) {
+      fprintf(stderr, "%s has a zero byte. Save it as UTF-8 text.\n", path);
+      exit(1);
+    }
+
+    for (const char *line = strtok(text, "\r\n"); line; line = strtok(NULL, "\r\n")) {
+      line = without_mark(line);
+      if (!*line) continue;
+      if (lines.count == room) lines.at = realloc(lines.at, (room = room * 2 + 16) * sizeof *lines.at);
+      if (!lines.at || !(lines.at[lines.count++] = strdup(line))) give_up(path);
+    }
   }
 
   if (!feof(file)) give_up(path);
-  free(line);
+  free(text);
   fclose(file);
   return lines;
 }
