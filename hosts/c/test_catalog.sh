@@ -118,3 +118,13 @@ expect_refusal 'о ө 3' "contradicts an earlier one"
 expect_refusal 'уу ү 2' "isn't two letters and a cost"
 expect_refusal 'у ү -1' "isn't two letters and a cost"
 expect_refusal 'у ү 4294967296' "isn't two letters and a cost"
+
+# Suggestions that can't be written are a failure, whether they're few or fill a buffer.
+if [ -c /dev/full ]; then
+  for asked in ном "$queries"; do
+    code=0
+    "$catalog" "$here/words.txt" "$here/keyboard.txt" $asked > /dev/full 2> "$scratch/printed" || code=$?
+    echo "The suggestions can't be written." | diff -u - "$scratch/printed"
+    [ "$code" = 1 ] || { echo "on a full disk, it exited with $code"; exit 1; }
+  done
+fi
