@@ -185,6 +185,10 @@ int main(int argc, char **argv) {
 
   bool is_ok = true;
   for (int i = 3; i < argc && is_ok; i++) is_ok = look_up(&prices, &words, argv[i]);
+  if (fflush(stdout) != 0 || ferror(stdout)) {
+    fputs("The suggestions can't be written.\n", stderr);
+    is_ok = false;
+  }
 
   free_lines(&words);
   nearword_drop_Prices(&prices);
