@@ -92,7 +92,7 @@ These hold for any query, prices and limits. They speak of the keys that `seek` 
 
 ## What's only tested
 - What C sees: each edit's kind, position, letters and cost, in letters of one to four bytes, and the errors.
-- The catalog program, searches in several threads, and a comparison with checking each of 900,000 words.
+- The catalog program, searches in several threads, a search inside `seek`, and a comparison with checking each of 900,000 words.
 - How many seeks a search of that index takes.
 
 test/hosts.sh runs those. After a change to a claim, also run slow/release.sh, since a release can refuse what `stet prove` accepts.

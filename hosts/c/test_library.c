@@ -243,6 +243,21 @@ static size_t test_pupils(uint32_t max_cost) {
   return seeks / QUERIES;
 }
 
+// Makes a search of its own, with the same prices, before it looks at the key.
+static nearword_Answer seek_after_searching(void *cursor, nearword_Str key) {
+  Found inner = search("уул", 10, 1, seek_one, "үүл");
+  EXPECT(inner.kind == nearword_SuggestionListOrSearchError_ok && inner.ok.size == 1 && inner.ok.data[0].cost == 6);
+  nearword_drop_SuggestionList(&inner.ok);
+  return seek_words(cursor, key);
+}
+
+static void test_search_inside_seek(void) {
+  Found found = search("овол", 14, SUGGESTIONS, seek_after_searching, &(Cursor){0});
+  EXPECT(found.kind == nearword_SuggestionListOrSearchError_ok && found.ok.size > 0);
+  expect_closest("овол", 14, found.ok);
+  nearword_drop_SuggestionList(&found.ok);
+}
+
 static void test_widest_limits(void) {
   Found found = search("овол", UINT32_MAX, UINT32_MAX, seek_words, &(Cursor){0});
   EXPECT(found.kind == nearword_SuggestionListOrSearchError_ok && found.ok.size == word_count);
@@ -291,6 +306,7 @@ int main(int argc, char **argv) {
   EXPECT(test_pupils(14) < 1000);
   EXPECT(test_pupils(24) < 35 * 1000);
 
+  test_search_inside_seek();
   test_widest_limits();
   test_long_word(size);
   nearword_drop_Prices(&prices);
