@@ -59,7 +59,7 @@ int main(void) {
   return 0;
 }
 ```
-- **Sort the index by its UTF-8 bytes,** as `strcmp` does, and not in dictionary order. An answer that's before its key stops the search with `out_of_order`. An index that silently skips words, as a binary search of an unsorted list does, looks just like one that lacks them.
+- **Sort the index by its UTF-8 bytes,** as `strcmp` does, and not in dictionary order. An answer that's before its key stops the search with `out_of_order`. An index that silently skips words, as a binary search of an unsorted list does, looks just like one that lacks them. So the wrong order can lose even an exact match, with no error.
 - **A letter is a Unicode code point,** compared as it is. Put words and queries in the same form, such as lower-case NFC.
 - **Bad text is an error, and not a crash.** That's a query, or a word that the search reaches, which isn't UTF-8 or has a zero byte. If your index can't be read, answer `unreadable`.
 - **The process aborts** if memory runs out, or if `seek` answers with a `kind` that isn't in the header. `nearword_TRY`, in out/nearword_rt.h, lets you carry on.
@@ -73,7 +73,7 @@ int main(void) {
 | one ordinary edit | 750 | 0.7 ms |
 | two | 25,000 | 15 ms |
 
-A very high one can visit every word, and then takes time in proportion to the query's length too.
+A very high one can visit every word, and then takes time in proportion to the query's length too: about 50 s for 1,000 letters. It also takes about 8 bytes for each pair of a letter in the query and a letter in a word. So with a very high one, limit the query's length.
 
 ## What's proved
 These hold for any query, prices and limits. They speak of the keys that `seek` is given and the bytes that it answers with, in `strcmp`'s order, which is proved to be that of the letters too.
@@ -87,7 +87,8 @@ These hold for any query, prices and limits. They speak of the keys that `seek` 
 - **No check inside the library can fail,** and so abort the process.
 
 ### Where the proofs stop
-- The claims see the calls of `seek` through a one-line helper. That it's your `seek` which answers, and that the search ends, are proved for a `seek` that has no state. One with a cursor or a buffer runs the same code, but for that those two are only tested.
+- The claims only see the calls of `seek` that go through a one-line helper. That there are no others is only tested, and the rules on which keys it's given, and how many, depend on that.
+- That it's your `seek` which answers, and that the search ends, are proved for a `seek` that has no state. One with a cursor or a buffer runs the same code, but for that those two are only tested.
 - They assume that `seek` returns, and doesn't start another search. They don't cover running out of memory or stack, or say how long a search takes.
 
 ## What's only tested
