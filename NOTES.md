@@ -1,26 +1,33 @@
 # Notes
 
 ## Open questions
-- **What is a letter?** Here it's one Unicode code point, compared exactly as stored. Every letter of Mongolian Cyrillic is one, in composed form (NFC). Case isn't folded, and и followed by a combining breve is two letters, and not й. The index is the catalog's, so the catalog should put its words and its queries in the same form, such as lower-case NFC. The sample catalog doesn't, so there НОМ finds nothing, and nor does сайн with its й in two parts. The alternative is for the library to fold the query, which only helps if the index is folded too.
-- **What does "sorted" mean?** Here it's the order of the UTF-8 bytes, as `strcmp` gives, which puts ө and ү after я. An index in Mongolian dictionary order isn't sorted in that sense, and **it can lose even an exact match with no error**, since a word that's skipped looks like one that's missing. With the 64 sample words in that order and a `max_cost` of 7, 8 searches for them gave an error and 1 silently missed. If `seek` still compared by `strcmp`, 34 silently missed. If the school's index is in dictionary order, it needs a copy in byte order, or the library needs to be given the alphabet.
-- **Does a substitution work both ways?** Here it doesn't. "Typed о, meant ө" says nothing about typing ө for о, and the teacher can list both.
-- **Should a search's work have a limit?** Here only `max_cost` limits it. At 14 or 24, a query of 100,000 letters is about as quick as a short one. At the highest `max_cost`, a pasted query of 1,000 letters took 50 s on 900,000 words, and a query and a word of 5,000 letters each took 200 MB. A limit on the query's length would stop both, but the spec gives none, so that's left to the catalog.
+None.
 
 ## Rules that must always hold
-1. I get exactly the suggestions that checking every word would give. A leap never passes a word that I should have seen.
+1. With any table, I get exactly the suggestions that checking every word would give. A leap never passes a word that I should have seen, even one that only a longer entry brings within my limit.
 2. If what I typed is in the index, it comes first.
-3. A word costs the least that any edits from my query to it cost, at the teacher's prices.
+3. A word costs the least that any edits from my query to it cost, at the teacher's prices, longer entries included.
 4. The edits that I'm shown turn my query into the word, and add up to its cost.
-5. An edit is of one whole letter, however many bytes that takes.
+5. An edit is of whole letters, however many bytes they take, and each from the table is one that the teacher listed.
 6. If the index answers out of order, I get an error, and no suggestions.
 7. My search ends, and never aborts the catalog over what I typed, what the teacher listed or what the index answered, unless memory runs out.
 8. After its first seek, my search asks for no prefix that can't match.
 
 ## Other rules
+- A letter is one code point, compared as it's stored. Case isn't folded, and и followed by a combining breve is two letters, and not й.
+- The index is in the order of its UTF-8 bytes, which puts ө and ү after я.
+- An entry works one way, from typed to meant.
+- The query's length has no limit.
+- Each side of an entry has one to four letters. A *longer* entry has more than one on either side, and a table may mix both kinds.
+- An entry applies wherever the query has all its typed letters side by side, and the word has all its meant letters side by side. It's one edit, at the entry's cost.
+- A longer entry's edit has all its typed letters, all its meant letters, and the position in the query of its first typed letter.
+- A table is refused if an entry has an empty side, a side of more than four letters, something that isn't a letter, a cost of 0, two sides that are the same, or the sides of an earlier entry at another cost. The error names the first bad entry, and the first of those faults that it has.
+- An entry may be repeated at the same cost, and one typed side may have several meanings.
+- U+0000 counts as a letter in an entry. No query or word has it, so that entry never applies.
 - Words that cost the same come in the index's order, and the earlier ones are kept if there isn't room for all.
-- Two letters in each other's place are two edits. No letter is edited twice, so substitutions don't chain.
+- Two letters in each other's place are two edits. No letter of the query or the word is in two edits, so entries don't overlap or chain, and a slip inside one spoils it.
 - No edit is free, since another word could then tie with an exact match.
-- The teacher's price for a substitution holds even if it's above that of an ordinary replacement.
+- An entry of one letter for one takes the place of the ordinary replacement, even if it's dearer. A longer entry is just one more way, so cheaper edits win over it, and the longest gets no preference.
 - An empty query is searched like any other, and finds the short words.
 - Every search for valid text starts by seeking the empty key, even if no suggestions were asked for.
 - If several ways of editing cost the same, only one of them is shown.
