@@ -1,4 +1,4 @@
-// What each edit costs: three ordinary prices, and a teacher's table of substitutions.
+// What each edit costs: three ordinary prices, and a teacher's table.
 
 // The prices of ordinary edits, which turn what was typed into a word. Each has to be at least 1.
 pub data Costs {
@@ -8,107 +8,222 @@ pub data Costs {
 }
 
 // An entry in the teacher's table: typing `typed` where the word has `meant` costs `cost`. It says
-// nothing about typing `meant` for `typed`. Each letter is a Unicode code point, which `Prices.new`
-// checks.
+// nothing about typing `meant` for `typed`. Each side is one to four Unicode code points, which
+// `Prices.from_entries` checks.
+pub data Entry { typed: [u32], meant: [u32], cost: u32 }
+
+// An entry of one letter for one, as `Prices.new` takes it.
 pub data Substitution { typed: u32, meant: u32, cost: u32 }
 
 // Why prices were refused. A number is a position in the table, counted from 0.
 pub type PricesError =
   | free_edit  // An ordinary edit costs 0, so another word could tie with an exact match.
   | free_substitution(Size)  // This entry costs 0.
-  | same_letter(Size)  // This entry substitutes a letter for itself.
-  | conflict(Size)  // An earlier entry gives the same substitution another cost.
+  | same_letter(Size)  // This entry's two sides are the same.
+  | conflict(Size)  // An earlier entry gives the same two sides another cost.
   | not_a_letter(Size)  // This entry has a surrogate, or a number above U+10FFFF.
+  | empty_side(Size)  // This entry has a side with no letters.
+  | long_side(Size)  // This entry has a side of more than four letters.
 
 pub type Price = Int where 1 <= it <= u32.max_value()
+
+pub const longest_side = 4
+
+pub type Side = List<Char> where 1 <= it.size <= longest_side
+
+// A longer entry, once it has been checked. It has more than one letter on at least one side.
+pub data Respelling { typed: Side, meant: Side, price: Price }
 
 // Checked prices, which any number of searches can share.
 pub type Prices {
   pub readonly insertion: Price,
   pub readonly deletion: Price,
   pub readonly replacement: Price,
-  // The teacher's prices, by the letter that was typed and then the one that was meant.
+  // The entries of one letter for one, by the letter that was typed and then the one that was
+  // meant.
   pub readonly substitutions: Map<Char, Map<Char, Price>>,
+  // The longer entries, by the last letter that was typed.
+  pub readonly respellings: Map<Char, List<Respelling>>,
 }
 
 spec fn is_letter(number: u32) -> Bool { number < 0xd800 or 0xdfff < number <= 0x10_ffff }
 
-spec fn Substitution.has_letters(self) -> Bool { is_letter(@typed) and is_letter(@meant) }
+spec fn numbers_of(letters: [Char]) -> [u32] { letters.map(letter => u32(letter)) }
 
-// Each entry has two different letters, isn't free, and contradicts no other.
-spec fn is_sound(entries: [Substitution]) -> Bool {
+spec fn Entry.has_letters(self) -> Bool {
+  (every number in @typed { is_letter(number) }) and every number in @meant { is_letter(number) }
+}
+
+spec fn Entry.has_empty_side(self) -> Bool { @typed.is_empty() or @meant.is_empty() }
+
+spec fn Entry.has_long_side(self) -> Bool { @typed.size > 4 or @meant.size > 4 }
+
+// It has two different sides of one to four letters, and isn't free.
+spec fn Entry.is_sound(self) -> Bool {
+  not @has_empty_side()
+    and not @has_long_side()
+    and @has_letters()
+    and @cost > 0
+    and @typed != @meant
+}
+
+// Each entry is sound, and contradicts no other.
+spec fn is_sound(entries: [Entry]) -> Bool {
   every a in entries {
-    a.has_letters() and a.cost > 0 and a.typed != a.meant and every b in entries {
+    a.is_sound() and every b in entries {
       if a.typed == b.typed and a.meant == b.meant { a.cost == b.cost }
     }
   }
 }
 
+spec fn Entry.is_longer(self) -> Bool { @typed.size > 1 or @meant.size > 1 }
+
+spec fn Entry.gives(self, respelling: Respelling) -> Bool {
+  @is_longer()
+    and @typed == numbers_of(respelling.typed)
+    and @meant == numbers_of(respelling.meant)
+    and @cost == respelling.price
+}
+
+spec fn Prices.lists(self, entry: Entry) -> Bool {
+  entry.is_sound()
+    and if entry.is_longer() {
+      any one in @respellings_ending(Char(entry.typed[entry.typed.size - 1])) { entry.gives(one) }
+    } else {
+      @listed(Char(entry.typed[0]), Char(entry.meant[0])) is some(price) and price == entry.cost
+    }
+}
+
 // Each entry is listed at its cost, and nothing else is listed.
-spec fn Prices.lists_exactly(self, entries: [Substitution]) -> Bool {
-  (every entry in entries {
-    entry.has_letters()
-      and @listed(Char(entry.typed), Char(entry.meant)) is some(price)
-      and price == entry.cost
-  })
-    and every typed: Char {
+spec fn Prices.lists_exactly(self, entries: [Entry]) -> Bool {
+  (every entry in entries { @lists(entry) })
+    and (every typed: Char {
       every meant: Char {
         if @listed(typed, meant) is not none {
-          any entry in entries { entry.typed == u32(typed) and entry.meant == u32(meant) }
+          any entry in entries { entry.typed == [u32(typed)] and entry.meant == [u32(meant)] }
         }
+      }
+    })
+    and every last: Char {
+      every one in @respellings_ending(last) {
+        one.typed.last() == last and any entry in entries { entry.gives(one) }
       }
     }
 }
 
+spec fn Costs.are_sound(self) -> Bool { @insertion > 0 and @deletion > 0 and @replacement > 0 }
+
+spec fn Prices.charges(self, costs: Costs) -> Bool {
+  @insertion == costs.insertion
+    and @deletion == costs.deletion
+    and @replacement == costs.replacement
+}
+
 // Whether this error says truly what's wrong. If it names an entry, that's the first bad one.
-spec fn PricesError.describes(self, costs: Costs, entries: [Substitution]) -> Bool {
+spec fn PricesError.describes(self, costs: Costs, entries: [Entry]) -> Bool {
   match self {
     :free_edit => costs.insertion == 0 or costs.deletion == 0 or costs.replacement == 0
     :free_substitution(at) => is_first_unsound(entries, at) and entries[at].cost == 0
     :same_letter(at) => is_first_unsound(entries, at) and entries[at].typed == entries[at].meant
-    :conflict(at) => is_first_unsound(entries, at)
-      and entries[at].has_letters()
-      and entries[at].cost > 0
-      and entries[at].typed != entries[at].meant
+    :conflict(at) => is_first_unsound(entries, at) and entries[at].is_sound()
     :not_a_letter(at) => is_first_unsound(entries, at) and not entries[at].has_letters()
+    :empty_side(at) => is_first_unsound(entries, at) and entries[at].has_empty_side()
+    :long_side(at) => is_first_unsound(entries, at) and entries[at].has_long_side()
   }
 }
 
-spec fn is_first_unsound(entries: [Substitution], at: Size) -> Bool {
+spec fn is_first_unsound(entries: [Entry], at: Size) -> Bool {
   at < entries.size and is_sound(entries[..at]) and not is_sound(entries[..at + 1])
 }
 
 // Checks the prices, and keeps a copy of them.
-export fn Prices.new(costs: Costs, entries: [Substitution]) -> Prices fails PricesError {
-  claim succeeds
-    == (costs.insertion > 0 and costs.deletion > 0 and costs.replacement > 0 and is_sound(entries))
-  claim if succeeds {
-    result.insertion == costs.insertion
-      and result.deletion == costs.deletion
-      and result.replacement == costs.replacement
-  }
-
-  claim if succeeds { result.lists_exactly(entries) }
+pub fn Prices.from_entries(costs: Costs, entries: [Entry]) -> Prices fails PricesError {
+  claim succeeds == (costs.are_sound() and is_sound(entries))
+  claim if succeeds { result.charges(costs) and result.lists_exactly(entries) }
   claim if fails error { error.describes(costs, entries) }
 
-  insertion = Price.of(costs.insertion) else fail :free_edit
-  deletion = Price.of(costs.deletion) else fail :free_edit
-  replacement = Price.of(costs.replacement) else fail :free_edit
-
-  var prices = Prices { insertion, deletion, replacement, substitutions: Map() }
+  var prices = Prices.ordinary(costs)
   for at, entry in entries {
     invariant is_sound(entries[..at]) and prices.lists_exactly(entries[..at])
 
-    typed = Char.of(entry.typed) else fail :not_a_letter(at)
-    meant = Char.of(entry.meant) else fail :not_a_letter(at)
-    price = Price.of(entry.cost) else fail :free_substitution(at)
-    if typed == meant { fail :same_letter(at) }
-    if prices.listed(typed, meant) is some(earlier) and earlier != price { fail :conflict(at) }
-
-    prices.substitutions.get_or_insert(typed, Map()).put(meant, price)
+    prices.add(at, entry)
   }
 
   prices
+}
+
+spec fn as_entries(substitutions: [Substitution]) -> [Entry] {
+  substitutions.map(one => Entry { typed: [one.typed], meant: [one.meant], cost: one.cost })
+}
+
+// Does the same as `Prices.from_entries`, for a table whose entries are all of one letter for one.
+export fn Prices.new(costs: Costs, entries: [Substitution]) -> Prices fails PricesError {
+  claim succeeds == (costs.are_sound() and is_sound(as_entries(entries)))
+  claim if succeeds {
+    result.charges(costs) and result.lists_exactly(as_entries(entries))
+  }
+
+  claim if fails error { error.describes(costs, as_entries(entries)) }
+
+  var prices = Prices.ordinary(costs)
+  for at, one in entries {
+    invariant is_sound(as_entries(entries)[..at])
+      and prices.lists_exactly(as_entries(entries)[..at])
+
+    prices.add(at, Entry { typed: [one.typed], meant: [one.meant], cost: one.cost })
+  }
+
+  prices
+}
+
+// Returns prices with an empty table.
+fn Prices.ordinary(costs: Costs) -> Prices fails PricesError {
+  insertion = Price.of(costs.insertion) else fail :free_edit
+  deletion = Price.of(costs.deletion) else fail :free_edit
+  replacement = Price.of(costs.replacement) else fail :free_edit
+  Prices { insertion, deletion, replacement, substitutions: Map(), respellings: Map() }
+}
+
+// Checks the table's entry at the position `at`, and lists it.
+fn Prices.add(edit self, at: Size, entry: Entry) fails PricesError {
+  if entry.typed.is_empty() or entry.meant.is_empty() { fail :empty_side(at) }
+  if max(entry.typed.size, entry.meant.size) > longest_side { fail :long_side(at) }
+  if not (are_letters(entry.typed) and are_letters(entry.meant)) { fail :not_a_letter(at) }
+  price = Price.of(entry.cost) else fail :free_substitution(at)
+  if entry.typed == entry.meant { fail :same_letter(at) }
+
+  listed_price = if entry.typed.size == 1 and entry.meant.size == 1 {
+    @add_substitution(Char(entry.typed[0]), Char(entry.meant[0]), price)
+  } else {
+    typed = entry.typed.map(number => Char(number))
+    meant = entry.meant.map(number => Char(number))
+    @add_respelling(Respelling { typed, meant, price })
+  }
+
+  if listed_price != price { fail :conflict(at) }
+}
+
+fn are_letters(numbers: [u32]) -> Bool { numbers.all(number => Char.of(number) is not none) }
+
+// These two list an entry unless its sides are already listed, and return the price of those sides.
+fn Prices.add_substitution(edit self, typed: Char, meant: Char, price: Price) -> Price {
+  @substitutions.get_or_insert(typed, Map()).get_or_insert(meant, price)
+}
+
+fn Prices.add_respelling(edit self, take new: Respelling) -> Price {
+  last = new.typed[new.typed.size - 1]
+  for one in @respellings_ending(last) {
+    if one.typed == new.typed and one.meant == new.meant { return one.price }
+  }
+
+  price = new.price
+  @respellings.get_or_insert(last, []).push(new)
+  price
+}
+
+// Returns the longer entries whose typed side ends with this letter.
+pub fn Prices.respellings_ending(self, letter: Char) -> [Respelling] {
+  @respellings.get(letter) else return []
 }
 
 // Returns the teacher's price for a substitution, if the table has it.

@@ -38,3 +38,47 @@ test "an entry may be repeated, but not with another cost" {
   expect Prices.new(costs, [entry('о', 'ө', 2), entry('о', 'ө', 2)]) succeeds
   expect Prices.new(costs, [entry('о', 'ө', 2), entry('о', 'ө', 3)]) fails :conflict(1)
 }
+
+fn numbers(side: Str) -> List<u32> { side.chars.map(letter => u32(letter)) }
+
+// Makes prices from `kh х 1` and then this entry.
+fn after_kh(typed: [u32], meant: [u32], cost: u32) -> Prices {
+  (kh, ha) = (numbers("kh"), numbers("х"))
+  Prices.from_entries(costs, [
+    Entry { typed: kh, meant: ha, cost: 1 },
+    Entry { typed, meant, cost },
+  ])
+}
+
+fn after_kh_comes(typed: Str, meant: Str, cost: u32) -> Prices {
+  after_kh(numbers(typed), numbers(meant), cost)
+}
+
+test "a bad longer entry is refused, with its fault and its position" {
+  expect after_kh_comes("", "х", 1) fails :empty_side(1)
+  expect after_kh_comes("kh", "", 1) fails :empty_side(1)
+  expect after_kh_comes("shchh", "щ", 1) fails :long_side(1)
+  expect after_kh_comes("щ", "shchh", 1) fails :long_side(1)
+  expect after_kh_comes("sh", "ш", 0) fails :free_substitution(1)
+  expect after_kh_comes("kh", "kh", 1) fails :same_letter(1)
+  expect after_kh_comes("kh", "х", 2) fails :conflict(1)
+}
+
+test "a number that isn't a letter is refused anywhere in a side" {
+  var bad = numbers("shch")
+  bad[each(0..4)] = each(0xd800, 0xdfff, 0x11_0000, u32.max_value())
+  expect after_kh(bad, numbers("щ"), 1) fails :not_a_letter(1)
+  expect after_kh(numbers("щ"), bad, 1) fails :not_a_letter(1)
+}
+
+test "a side may have four letters, or several meanings, and an entry may be repeated" {
+  expect after_kh_comes("shch", "щ", 1).respellings_ending('h').size == 2
+  expect after_kh_comes("kh", "к", 3).respellings_ending('h').map(one => one.price) == [1, 3]
+  expect after_kh_comes("kh", "х", 1).respellings_ending('h')
+    == [Respelling { typed: ['k', 'h'], meant: ['х'], price: 1 }]
+}
+
+test "among longer entries, one of one letter for one still replaces the ordinary price" {
+  prices = after_kh_comes("h", "х", 15)
+  expect prices.of_typing('h', 'х') == 15 and prices.respellings_ending('h').size == 1
+}
