@@ -2,16 +2,17 @@
 //
 // This is the usual table for edit distance. It has a row for each prefix of the word, and a column
 // for each prefix of the query. A row only keeps the run of cells that are within a limit, so a
-// long query takes no more work for each letter than a short one.
+// long query takes no more work for each letter than a short one. A longer entry of the teacher's
+// jumps across the table, so a row depends on as many as four of those above it.
 
-import ./prices { Prices }
+import ./prices { Prices, Respelling, longest_side }
 
 part proofs/distance
 
-// Defines the cost of turning `query` into `word`. The last step is an insertion, a deletion, or
-// typing one letter for another, whichever gives the least.
+// Defines the cost of turning `query` into `word`. The last step is an insertion, a deletion,
+// typing one letter for another, or a longer entry, whichever gives the least.
 pub spec fn distance(prices: Prices, query: [Char], word: [Char]) -> Int {
-  decreases query.size + word.size
+  decreases (query.size + word.size, 1, 0)
   claim result >= 0
 
   (typed, meant) = (query.size - 1, word.size - 1)
@@ -28,7 +29,35 @@ pub spec fn distance(prices: Prices, query: [Char], word: [Char]) -> Int {
   by_deleting = distance(prices, query[..typed], word) + prices.deletion
   by_typing =
     distance(prices, query[..typed], word[..meant]) + prices.of_typing(query[typed], word[meant])
-  min(by_typing, min(by_inserting, by_deleting))
+  ordinary = min(by_typing, min(by_inserting, by_deleting))
+  least_with(prices.respellings_ending(query[typed]), prices, query, word, ordinary)
+}
+
+// Whether a longer entry can be the last step in turning `query` into `word`.
+pub spec fn can_end(one: Respelling, query: [Char], word: [Char]) -> Bool {
+  one.typed.size <= query.size
+    and one.meant.size <= word.size
+    and query[query.size - one.typed.size..] == one.typed
+    and word[word.size - one.meant.size..] == one.meant
+}
+
+// The least of `ordinary`, and of the cost with each of these entries as the last step.
+spec fn least_with(
+  options: [Respelling],
+  prices: Prices,
+  query: [Char],
+  word: [Char],
+  ordinary: Int,
+) -> Int {
+  decreases (query.size + word.size, 0, options.size)
+
+  one = options.last() else return ordinary
+  others = least_with(options[..options.size - 1], prices, query, word, ordinary)
+  if not can_end(one, query, word) { return others }
+
+  before =
+    distance(prices, query[..query.size - one.typed.size], word[..word.size - one.meant.size])
+  min(others, before + one.price)
 }
 
 // No start of the query can be turned into `prefix` within the limit.
@@ -68,6 +97,18 @@ pub spec fn Row.is_for(self, prices: Prices, query: [Char], prefix: [Char], limi
   }
 }
 
+// Whether these are the rows for each prefix of `word`, from the empty one to the whole of it.
+pub spec fn are_rows_for(
+  rows: [Row],
+  prices: Prices,
+  query: [Char],
+  word: [Char],
+  limit: Int,
+) -> Bool {
+  rows.size == word.size + 1
+    and every depth, row in rows { row.is_for(prices, query, word[..depth], limit) }
+}
+
 // Whether every word that begins with this row's prefix is over the limit.
 pub fn Row.is_hopeless(self) -> Bool { @cells.is_empty() }
 
@@ -87,58 +128,31 @@ pub fn Row.start(prices: Prices, query: [Char], limit: Limit) -> Row {
   Row { first: 0, cells }
 }
 
-// A cell is the least of the three ways to reach it from its neighbors, as far as the limit.
-spec fn Row.follows_at(
-  self,
-  column: Int,
-  above: Row,
-  prices: Prices,
-  query: [Char],
-  letter: Char,
-  limit: Int,
-) -> Bool {
-  by_inserting = above.cost(column) + prices.insertion
-  if not 0 < column <= query.size { return agree(@cost(column), by_inserting, limit) }
+// Returns the row for `prefix`, given those for all the shorter ones. The limit may be lower than
+// theirs was, but not higher.
+pub fn Row.after(rows: [Row], prices: Prices, query: [Char], prefix: [Char], limit: Limit) -> Row {
+  proved require prefix.size > 0
+    and are_rows_for(rows, prices, query, prefix[..prefix.size - 1], limit)
+  claim result.is_for(prices, query, prefix, limit)
 
-  by_deleting = @cost(column - 1) + prices.deletion
-  by_typing = above.cost(column - 1) + prices.of_typing(query[column - 1], letter)
-  agree(@cost(column), min(by_typing, min(by_inserting, by_deleting)), limit)
-}
-
-pub spec fn Row.follows(
-  self,
-  above: Row,
-  prices: Prices,
-  query: [Char],
-  letter: Char,
-  limit: Int,
-) -> Bool {
-  @fits(query) and every column in 0..query.size + 1 {
-    @follows_at(column, above, prices, query, letter, limit)
-  }
-}
-
-// Returns the row for this row's prefix followed by `letter`. The limit may be lower than this
-// row's was, but not higher.
-pub fn Row.next(self, prices: Prices, query: [Char], letter: Char, limit: Limit) -> Row {
-  proved require @fits(query)
-  claim result.follows(self, prices, query, letter, limit)
-
-  var row = Row { first: @first, cells: [] }
-  for column in @first..query.size + 1 {
-    invariant row.first >= @first and row.first + row.cells.size == column
-    invariant every done in 0..column { row.follows_at(done, self, prices, query, letter, limit) }
-
-    var cost = @cost(column) + prices.insertion
+  above = rows[rows.size - 1]
+  letter = prefix[prefix.size - 1]
+  (first, last) = reach(rows, prices)
+  var row = Row { first, cells: [] }
+  for column in first..query.size + 1 {
+    var cost = above.cost(column) + prices.insertion
     if column > 0 {
-      cost = min(cost, @cost(column - 1) + prices.of_typing(query[column - 1], letter))
+      cost = min(cost, above.cost(column - 1) + prices.of_typing(query[column - 1], letter))
       cost = min(cost, row.cost(column - 1) + prices.deletion)
+      for one in prices.respellings_ending(query[column - 1]) {
+        cost = min(cost, cost_ending_with(one, rows, query[..column], prefix))
+      }
     }
 
     if cost <= limit {
       row.cells.push(cost)
-    } else if column >= @first + @cells.size {
-      break  // Past the end of this row, only deletions are left, and each costs more.
+    } else if column >= last {
+      break  // Out of reach of the rows above, only deletions are left, and each costs more.
     } else if row.cells.is_empty() {
       row.first += 1
     } else {
@@ -148,6 +162,28 @@ pub fn Row.next(self, prices: Prices, query: [Char], letter: Char, limit: Limit)
 
   while row.cells.last() == too_far { _ = row.cells.pop() }
   row
+}
+
+// Returns the first and last columns of the next row that one step from these rows may lead to.
+fn reach(rows: [Row], prices: Prices) -> (Size, Int) {
+  above = rows[rows.size - 1]
+  var first = above.first, last = above.first + above.cells.size
+  if prices.respellings.is_empty() { return (first, last) }
+
+  for row in rows.last_items(longest_side) {
+    if row.cells.is_empty() { continue }
+    first = min(first, row.first)
+    last = max(last, row.first + row.cells.size - 1 + longest_side)
+  }
+
+  (first, last)
+}
+
+// Returns the cost of turning `typed`, which is a start of the query, into `prefix`, with a longer
+// entry as the last step. It's over every limit if the entry doesn't apply there.
+pub fn cost_ending_with(one: Respelling, rows: [Row], typed: [Char], prefix: [Char]) -> Int {
+  if not (prefix.ends_with(one.meant) and typed.ends_with(one.typed)) { return too_far }
+  rows[prefix.size - one.meant.size].cost(typed.size - one.typed.size) + one.price
 }
 
 // From this cell, it costs too much both to insert the letter and to have mistyped it.

@@ -1,6 +1,6 @@
 // Explains a suggestion, by finding the edits behind its cost.
 
-import ./distance { Row, agree, distance, next_row_is_right }
+import ./distance { Row, agree, are_rows_for, distance }
 import ./prices { Prices }
 
 part proofs/edits
@@ -124,18 +124,13 @@ pub fn edits_between(prices: Prices, query: [Char], word: [Char], cost: u32) -> 
 
 // Returns the row for each prefix of the word.
 fn rows_for(prices: Prices, query: [Char], word: [Char], limit: u32) -> List<Row> {
-  claim result.size == word.size + 1
-  claim every depth, row in result { row.is_for(prices, query, word[..depth], limit) }
+  claim are_rows_for(result, prices, query, word, limit)
 
   var rows: List<Row> = [Row.start(prices, query, limit)]
-  for depth, letter in word {
-    invariant rows.size == depth + 1
+  for depth in 0..word.size {
+    invariant are_rows_for(rows, prices, query, word[..depth], limit)
 
-    row = rows[depth].next(prices, query, letter, limit)
-
-    // Each row is right because the one above it is.
-    proof next_row_is_right(prices, query, word[..depth], letter, rows[depth], row, limit)
-    rows.push(row)
+    rows.push(Row.after(rows, prices, query, word[..depth + 1], limit))
   }
 
   rows

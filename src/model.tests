@@ -1,7 +1,7 @@
 // A slow, plain model of the search, and small worlds to compare the two in. The model calls none
 // of the library's code.
 
-import ./prices { Costs, Prices, Substitution }
+import ./prices { Costs, Entry, Prices, Substitution }
 
 // A few letters, so that words often overlap. They take from one to four bytes, and include the
 // first and last of all, and those on each side of the gap that UTF-16 leaves in Unicode.
@@ -29,8 +29,33 @@ fn find_entry(entries: [Substitution], typed: Char, meant: Char) -> Substitution
   entries.first_where(one => one.typed == u32(typed) and one.meant == u32(meant))
 }
 
+// An entry with more than one letter on at least one side.
+pub data Longer { typed: List<Char>, meant: List<Char>, cost: u32 }
+
 // What a teacher gives the library.
-pub data Teacher { costs: Costs, entries: List<Substitution> }
+pub data Teacher { costs: Costs, entries: List<Substitution>, longer: List<Longer> = [] }
+
+// Returns a teacher with this table, for whom each ordinary edit costs 10.
+pub fn teacher_of(lines: [(Str, Str, u32)]) -> Teacher {
+  var teacher = Teacher {
+    costs: Costs { insertion: 10, deletion: 10, replacement: 10 },
+    entries: [],
+  }
+
+  for (typed, meant, cost) in lines { teacher.list(typed.char_list(), meant.char_list(), cost) }
+  teacher
+}
+
+// Adds an entry, unless its sides are the same or are already listed. Those have tests of their
+// own.
+fn Teacher.list(edit self, typed: [Char], meant: [Char], cost: u32) {
+  if typed == meant { return }
+  if typed is [one] and meant is [other] {
+    if find_entry(@entries, one, other) is none { @entries.push(entry(one, other, cost)) }
+  } else if not @longer.any(listed => listed.typed == typed and listed.meant == meant) {
+    @longer.push(Longer { typed, meant, cost })
+  }
+}
 
 // Generated parts of a Teacher.
 pub data AnyTeacher {
@@ -55,6 +80,40 @@ pub fn AnyTeacher.teacher(self) -> Teacher {
   }
 }
 
+// Longer entries seldom apply unless there are very few letters.
+pub type Common = Letter where it is :lowest | :o | :highest
+pub type CommonWord = List<Common> where it.size <= 7
+
+type AnySide = List<Common> where 1 <= it.size <= 4
+
+// Generated parts of a Teacher whose table mixes entries of every size. Ordinary edits may cost too
+// much for a limit, so that only an entry can bring a word within it.
+pub data AnyMixedTeacher {
+  insertion: SmallCost,
+  deletion: SmallCost,
+  replacement: SmallCost,
+  is_strict: Bool,
+  entries: List<(AnySide, AnySide, SmallCost)>,
+}
+
+pub fn common_letters(word: [Common]) -> List<Char> { word.map(letter => letter.char) }
+
+pub fn AnyMixedTeacher.teacher(self) -> Teacher {
+  scale: u32 = if @is_strict { 4 } else { 1 }
+  costs = Costs {
+    insertion: scale * @insertion,
+    deletion: scale * @deletion,
+    replacement: scale * @replacement,
+  }
+
+  var teacher = Teacher { costs, entries: [] }
+  for (typed, meant, cost) in @entries {
+    teacher.list(common_letters(typed), common_letters(meant), cost)
+  }
+
+  teacher
+}
+
 // A keyboard without Ө and Ү.
 pub fn school() -> Teacher {
   Teacher {
@@ -63,7 +122,21 @@ pub fn school() -> Teacher {
   }
 }
 
-pub fn Teacher.prices(self) -> Prices { Prices.new(@costs, @entries) }
+pub fn Teacher.prices(self) -> Prices {
+  if @longer.is_empty() { return Prices.new(@costs, @entries) }
+
+  var lines = List<(List<u32>, List<u32>, u32)>()
+  for one in @entries { lines.push(([one.typed], [one.meant], one.cost)) }
+  for one in @longer {
+    lines.push(
+      (one.typed.map(letter => u32(letter)), one.meant.map(letter => u32(letter)), one.cost)
+    )
+  }
+
+  var entries = List<Entry>()
+  for (typed, meant, cost) in lines { entries.push(Entry { typed, meant, cost }) }
+  Prices.from_entries(@costs, entries)
+}
 
 pub fn Teacher.charge(self, typed: Char, meant: Char) -> Int {
   if typed == meant { return 0 }
@@ -80,6 +153,12 @@ pub fn Teacher.cost(self, query: [Char], word: [Char]) -> Int {
       if j < word.size { ways.push(rest[i][j + 1] + @costs.insertion) }
       if i < query.size and j < word.size {
         ways.push(rest[i + 1][j + 1] + @charge(query[i], word[j]))
+      }
+
+      for Longer { typed, meant, cost } in @longer {
+        if query[i..].starts_with(typed) and word[j..].starts_with(meant) {
+          ways.push(rest[i + typed.size][j + meant.size] + cost)
+        }
       }
 
       if ways.min() is some(least) { rest[i][j] = least }

@@ -2,7 +2,7 @@
 // that prefix are kept, and only the rest are worked out.
 
 import ./distance as cost_table {
-  Cell, Limit, Row, agree, distance, is_between, is_dead_end, next_row_is_right,
+  Cell, Limit, Row, agree, distance, is_between, is_dead_end, are_rows_for,
 }
 import ./prices { Prices }
 
@@ -14,9 +14,7 @@ pub type Trail { pub readonly query: List<Char>, letters: List<Char>, rows: List
 
 // Each prefix of `letters` has its row.
 pub spec fn Trail.is_right(self, prices: Prices, limit: Int) -> Bool {
-  @rows.size == @letters.size + 1 and every depth in 0..@rows.size {
-    @rows[depth].is_for(prices, @query, @letters[..depth], limit)
-  }
+  are_rows_for(@rows, prices, @query, @letters, limit)
 }
 
 pub spec fn Trail.is_at(self, word: [Char]) -> Bool {
@@ -45,9 +43,7 @@ pub fn Trail.move_to(edit self, prices: Prices, word: [Char], limit: Limit) -> C
     // The trail has got this far along the word.
     invariant depth <= word.size and @letters == word[..depth] and @is_right(prices, limit)
 
-    row = @rows[depth].next(prices, @query, word[depth], limit)
-    proof next_row_is_right(prices, @query, @letters, word[depth], @rows[depth], row, limit)
-    @rows.push(row)
+    @rows.push(Row.after(@rows, prices, @query, word[..depth + 1], limit))
     @letters.push(word[depth])
     depth += 1
   }

@@ -6,21 +6,6 @@ proof fn deleting_all(prices: Prices, query: [Char]) {
   }
 }
 
-// A row that follows the right row for a prefix is the right row for one more letter.
-pub proof fn next_row_is_right(
-  prices: Prices,
-  query: [Char],
-  prefix: [Char],
-  letter: Char,
-  above: Row,
-  row: Row,
-  limit: Limit,
-) {
-  require above.is_for(prices, query, prefix, limit)
-  require row.follows(above, prices, query, letter, limit)
-  claim row.is_for(prices, query, prefix + [letter], limit)
-}
-
 // A letter that every cell rules out leads to a dead end.
 pub proof fn ruled_out_is_dead_end(
   prices: Prices,
