@@ -1,20 +1,24 @@
 // Explains a suggestion, by finding the edits behind its cost.
 
-import ./distance { Row, agree, are_rows_for, distance }
-import ./prices { Prices }
+import ./distance { Row, agree, are_rows_for, cost_ending_with, distance }
+import ./prices { Prices, Respelling }
 
 part proofs/edits
 
 // One letter typed for another.
 pub data Mistype { typed: Char, meant: Char }
 
+// All the letters that were typed, and all that were meant, in a longer entry of the table.
+pub data Spelling { typed: List<Char>, meant: List<Char> }
+
 pub type Change =
   | inserted(Char)        // The word has this letter, which wasn't typed.
   | deleted(Char)         // This letter was typed, and the word doesn't have it.
   | replaced(Mistype)     // An ordinary replacement.
   | substituted(Mistype)  // A replacement that's in the teacher's table.
+  | respelled(Spelling)   // An entry of the table that has more than one letter on a side.
 
-// A change to one whole letter of the query.
+// A change to whole letters of the query.
 pub data Edit {
   // How many of the query's letters come before the change. Earlier edits don't shift it.
   at: Size,
@@ -24,7 +28,11 @@ pub data Edit {
 
 // The position of the first letter of the query that's after this edit.
 spec fn Edit.end(self) -> Int {
-  if @change is :inserted(_) { @at } else { @at + 1 }
+  match @change {
+    :inserted(_) => @at
+    :deleted(_) | :replaced(_) | :substituted(_) => @at + 1
+    :respelled(spelling) => @at + spelling.typed.size
+  }
 }
 
 spec fn Edit.written(self) -> [Char] {
@@ -32,10 +40,11 @@ spec fn Edit.written(self) -> [Char] {
     :inserted(letter) => [letter]
     :deleted(_) => []
     :replaced(pair) | :substituted(pair) => [pair.meant]
+    :respelled(spelling) => spelling.meant
   }
 }
 
-// The edit names the letter that was really typed, and has the right kind and price.
+// The edit names the letters that were really typed, and has the right kind and price.
 spec fn Edit.is_true(self, prices: Prices, query: [Char]) -> Bool {
   @end() <= query.size and match @change {
     :inserted(_) => @cost == prices.insertion
@@ -44,6 +53,11 @@ spec fn Edit.is_true(self, prices: Prices, query: [Char]) -> Bool {
       and pair.typed != pair.meant
       and @cost == prices.of_typing(pair.typed, pair.meant)
       and (@change is :substituted(_)) == (prices.listed(pair.typed, pair.meant) is not none)
+    :respelled(spelling) => spelling.typed == query[@at..@end()]
+      and spelling.typed.size > 0
+      and any one in prices.respellings_ending(query[@end() - 1]) {
+        one.typed == spelling.typed and one.meant == spelling.meant and one.price == @cost
+      }
   }
 }
 
@@ -106,6 +120,16 @@ pub fn edits_between(prices: Prices, query: [Char], word: [Char], cost: u32) -> 
 
         continue
       }
+
+      options = prices.respellings_ending(typed)
+      if options.first_where(
+        one => here == cost_ending_with(one, rows, query[..column], word[..depth])
+      ) is some(one) {
+        column -= one.typed.size
+        depth -= one.meant.size
+        edits.push(respelling(column, one))
+        continue
+      }
     }
 
     if depth > 0 and here == rows[depth - 1].cost(column) + prices.insertion {
@@ -141,4 +165,9 @@ fn replacement(prices: Prices, at: Size, mistype: Mistype) -> Edit {
     some(price) => Edit { at, change: :substituted(mistype), cost: u32(price) }
     none => Edit { at, change: :replaced(mistype), cost: u32(prices.replacement) }
   }
+}
+
+fn respelling(at: Size, one: Respelling) -> Edit {
+  change = Change.respelled(Spelling { typed: one.typed, meant: one.meant })
+  Edit { at, change, cost: u32(one.price) }
 }

@@ -1,4 +1,7 @@
-import ./model { AnyTeacher, Teacher, Word, letters_of, school }
+import ./model {
+  AnyMixedTeacher, AnyTeacher, CommonWord, Longer, Teacher, Word, common_letters, letters_of,
+  school, teacher_of,
+}
 
 fn explain(teacher: Teacher, query: [Char], word: [Char]) -> List<Edit> {
   edits_between(teacher.prices(), query, word, u32(teacher.cost(query, word)))
@@ -26,13 +29,60 @@ test "positions count the query's letters, and not its bytes" {
   ]
 }
 
+fn respelled(at: Size, typed: Str, meant: Str, cost: u32) -> Edit {
+  Edit {
+    at,
+    change: :respelled(Spelling { typed: typed.char_list(), meant: meant.char_list() }),
+    cost,
+  }
+}
+
+fn substituted(at: Size, typed: Char, meant: Char, cost: u32) -> Edit {
+  Edit { at, change: :substituted(Mistype { typed, meant }), cost }
+}
+
+test "a longer entry is one edit, at its first typed letter" {
+  teacher = teacher_of([("kh", "х", 1), ("u", "ү", 2), ("e", "э", 1), ("d", "д", 1)])
+  expect explain(teacher, "khuukhed".char_list(), "хүүхэд".char_list()) == [
+    respelled(0, "kh", "х", 1),
+    substituted(2, 'u', 'ү', 2),
+    substituted(3, 'u', 'ү', 2),
+    respelled(4, "kh", "х", 1),
+    substituted(6, 'e', 'э', 1),
+    substituted(7, 'd', 'д', 1),
+  ]
+}
+
+test "one typed letter may stand for one letter or for two" {
+  teacher = teacher_of([("о", "ө", 2), ("о", "өө", 3)])
+  expect explain(teacher, "огло".char_list(), "өглөө".char_list())
+    == [substituted(0, 'о', 'ө', 2), respelled(3, "о", "өө", 3)]
+}
+
+test "a dear longer entry gives way to ordinary edits" {
+  expect explain(teacher_of([("аб", "вг", 25)]), ['а', 'б'], ['в', 'г']) == [
+    Edit { at: 0, change: :replaced(Mistype { typed: 'а', meant: 'в' }), cost: 10 },
+    Edit { at: 1, change: :replaced(Mistype { typed: 'б', meant: 'г' }), cost: 10 },
+  ]
+}
+
 test "the edits turn the query into the word, at the least cost" (
   any_teacher: AnyTeacher,
   typed: Word,
   meant: Word,
 ) {
-  teacher = any_teacher.teacher()
-  (query, word) = (letters_of(typed), letters_of(meant))
+  expect_cheapest_edits(any_teacher.teacher(), letters_of(typed), letters_of(meant))
+}
+
+test "they do so with longer entries too" (
+  any_teacher: AnyMixedTeacher,
+  typed: CommonWord,
+  meant: CommonWord,
+) {
+  expect_cheapest_edits(any_teacher.teacher(), common_letters(typed), common_letters(meant))
+}
+
+fn expect_cheapest_edits(teacher: Teacher, query: [Char], word: [Char]) {
   edits = explain(teacher, query, word)
   expect edits.sum(each_edit => Int(each_edit.cost)) == teacher.cost(query, word)
 
@@ -55,6 +105,11 @@ test "the edits turn the query into the word, at the least cost" (
         expect (change is :substituted(_)) == is_listed
         expect cost == teacher.charge(pair.typed, pair.meant) and letters[at] == pair.typed
         letters[at] = pair.meant
+      }
+      :respelled(Spelling { typed, meant }) => {
+        expect teacher.longer.has(Longer { typed, meant, cost })
+          and letters[at..].starts_with(typed)
+        letters = letters[..at] + meant + letters[at + typed.size..]
       }
     }
   }
