@@ -1,5 +1,8 @@
 import ./src/index { OutOfOrder }
-import ./src/model { AnyTeacher, Letter, SmallLimit, Teacher, Word, entry, school, spelled }
+import ./src/model {
+  AnyMixedTeacher, AnyTeacher, Common, CommonWord, Letter, SmallLimit, Teacher, Word,
+  common_letters, entry, school, spelled, teacher_of,
+}
 import ./src/prices { Costs }
 
 type Few = u32 where it <= 6
@@ -12,16 +15,17 @@ const catalog: List<Text> = [
 
 type ShortWord = List<Letter> where it.size <= 4
 
-fn words_up_to(size: Size) -> List<Text> {
+fn words_up_to(size: Size, letters: [Letter]) -> List<Text> {
   var words: List<Text> = [""]
   for _ in 0..size {
-    words = [""] + Letter.all.flat_map(letter => words.map(rest => "{letter.char}{rest}"))
+    words = [""] + letters.flat_map(letter => words.map(rest => "{letter.char}{rest}"))
   }
 
   words.sorted()
 }
 
-const crowded = words_up_to(3)
+const crowded = words_up_to(3, Letter.all)
+const common_words = words_up_to(5, [:lowest, :o, :highest])
 
 // An honest index, if the words are sorted.
 fn first_from(words: [Text], key: Str) -> Answer {
@@ -169,6 +173,83 @@ test "it stops once no later word could get in" {
   // The answers are аав, then нам, after which an ordinary edit is too dear, and then ном.
   expect keys_asked(school(), catalog, "ном", Limits { ..generous, max_suggestions: 1 })
     == ["", "аам", "но"]
+}
+
+fn nearest(teacher: Teacher, words: [Text], query: Str, max_cost: u32) -> List<(Text, Int)> {
+  limits = Limits { max_cost, max_suggestions: 9 }
+  words_and_costs(search(teacher.prices(), query, limits, key => first_from(words, key)))
+}
+
+test "a word is found from a Latin keyboard" {
+  teacher = teacher_of([("kh", "х", 1), ("u", "ү", 2), ("e", "э", 1), ("d", "д", 1)])
+  expect nearest(teacher, ["хүн", "хүүхэд"], "khuukhed", 14) == [("хүүхэд", 8)]
+}
+
+test "one vowel may be typed for a long one" {
+  teacher = teacher_of([("о", "ө", 2), ("о", "өө", 3)])
+  expect nearest(teacher, ["өглөө"], "огло", 5) == [("өглөө", 5)]
+  expect nearest(teacher, ["өглөө"], "огло", 4) == []
+}
+
+test "a leap may land in the middle of a longer entry" {
+  teacher = teacher_of([("x", "кс", 1)])
+  words: List<Text> = ["та", "так", "такси", "тал", "тахи"]
+  expect nearest(teacher, words, "таxи", 1) == [("такси", 1)]
+  expect keys_asked(teacher, words, "таxи", Limits { max_cost: 1, max_suggestions: 9 })
+    == ["", "таx", "такс"]
+}
+
+test "the longest entry gets no preference" {
+  teacher =
+    teacher_of([("ts", "ц", 3), ("sh", "ш", 1), ("t", "т", 1), ("s", "с", 1), ("h", "х", 1)])
+  expect nearest(teacher, ["тсх", "тш", "цх", "цш"], "tsh", 14)
+    == [("тш", 2), ("тсх", 3), ("цх", 4), ("цш", 11)]
+}
+
+test "a soft sign may be left off, but not added" {
+  teacher = teacher_of([("л", "ль", 1)])
+  words: List<Text> = ["сургуул", "сургууль"]
+  expect nearest(teacher, words, "сургуул", 14) == [("сургуул", 0), ("сургууль", 1)]
+  expect nearest(teacher, words, "сургууль", 14) == [("сургууль", 0), ("сургуул", 10)]
+}
+
+test "it doesn't seek the start of an entry that no word can have" {
+  keys =
+    keys_asked(teacher_of([("а", "б\0", 1)]), ["а", "б"], "а", Limits { ..generous, max_cost: 1 })
+  expect keys == [""]
+}
+
+type ShortQuery = List<Common> where it.size <= 5
+
+fn text_from(word: [Common]) -> Text { text_of(common_letters(word)) }
+
+test "with longer entries, the results are those that checking every word gives" (
+  any_teacher: AnyMixedTeacher,
+  query: CommonWord,
+  listed: List<CommonWord>,
+  max_cost: SmallLimit,
+  count: Few,
+) {
+  teacher = any_teacher.teacher()
+  words = listed.map(word => text_from(word)).sorted()
+  limits = Limits { max_cost, max_suggestions: count }
+  found = search(teacher.prices(), text_from(query), limits, key => first_from(words, key))
+  expect words_and_costs(found) == teacher.closest(text_from(query), words, max_cost, count)
+  expect_no_wasted_seek(teacher, words, text_from(query), limits)
+}
+
+test "with longer entries, no leap in a crowded index passes a near word or falls short" (
+  any_teacher: AnyMixedTeacher,
+  query: ShortQuery,
+  max_cost: Few,
+  count: u8,
+) {
+  set_time_limit(120s)
+  teacher = any_teacher.teacher()
+  limits = Limits { max_cost, max_suggestions: count }
+  found = search(teacher.prices(), text_from(query), limits, key => first_from(common_words, key))
+  expect words_and_costs(found) == teacher.closest(text_from(query), common_words, max_cost, count)
+  expect_no_wasted_seek(teacher, common_words, text_from(query), limits)
 }
 
 // Searches an index that gives these answers in turn, whatever it's asked.

@@ -60,10 +60,43 @@ spec fn least_with(
   min(others, before + one.price)
 }
 
-// No start of the query can be turned into `prefix` within the limit.
+// A longer entry's typed letters end at `column`, `prefix` ends with the first `done` of its meant
+// letters, and it's within the limit to have used it there. No word has a zero.
+pub spec fn is_under_way(
+  one: Respelling,
+  column: Int,
+  done: Int,
+  prices: Prices,
+  query: [Char],
+  prefix: [Char],
+  limit: Int,
+) -> Bool {
+  one.typed.size <= column <= query.size
+    and 0 <= done <= min(prefix.size, one.meant.size)
+    and query[column - one.typed.size..column] == one.typed
+    and prefix[prefix.size - done..] == one.meant[..done]
+    and not one.meant.has('\0')
+    and distance(prices, query[..column - one.typed.size], prefix[..prefix.size - done]) + one.price
+      <= limit
+}
+
+// The last letter of `prefix` may have come from a longer entry, within the limit.
+pub spec fn may_be_respelled(prices: Prices, query: [Char], prefix: [Char], limit: Int) -> Bool {
+  any column in 1..query.size + 1 {
+    any one in prices.respellings_ending(query[column - 1]) {
+      any done in 1..one.meant.size + 1 {
+        is_under_way(one, column, done, prices, query, prefix, limit)
+      }
+    }
+  }
+}
+
+// No start of the query can be turned into `prefix` within the limit, even by stopping partway
+// through a longer entry.
 pub spec fn is_dead_end(prices: Prices, query: [Char], prefix: [Char], limit: Int) -> Bool {
   opaque
-  every column in 0..query.size + 1 { distance(prices, query[..column], prefix) > limit }
+  (every column in 0..query.size + 1 { distance(prices, query[..column], prefix) > limit })
+    and not may_be_respelled(prices, query, prefix, limit)
 }
 
 // Two costs are the same, or else both are over the limit.
@@ -73,7 +106,7 @@ pub spec fn agree(a: Int, b: Int, limit: Int) -> Bool { a == b or (a > limit and
 pub type Limit = Int where -1 <= it <= u32.max_value()
 
 // Stands for any cost that's over every limit.
-const too_far = 1 << 32
+pub const too_far = 1 << 32
 
 pub type Cell = Int where 0 <= it <= too_far
 
@@ -109,8 +142,8 @@ pub spec fn are_rows_for(
     and every depth, row in rows { row.is_for(prices, query, word[..depth], limit) }
 }
 
-// Whether every word that begins with this row's prefix is over the limit.
-pub fn Row.is_hopeless(self) -> Bool { @cells.is_empty() }
+// Whether every cell is over the limit. A longer entry may still jump over such a row.
+pub fn Row.is_empty(self) -> Bool { @cells.is_empty() }
 
 // Returns the row for the empty prefix, which is reached by deleting letters.
 pub fn Row.start(prices: Prices, query: [Char], limit: Limit) -> Row {
@@ -187,7 +220,7 @@ pub fn cost_ending_with(one: Respelling, rows: [Row], typed: [Char], prefix: [Ch
 }
 
 // From this cell, it costs too much both to insert the letter and to have mistyped it.
-pub spec fn Row.rules_out(
+spec fn Row.rules_out(
   self,
   column: Int,
   prices: Prices,
@@ -201,7 +234,7 @@ pub spec fn Row.rules_out(
 }
 
 // Some cell doesn't rule the letter out.
-pub spec fn Row.allows(self, prices: Prices, query: [Char], letter: Char, limit: Int) -> Bool {
+spec fn Row.allows(self, prices: Prices, query: [Char], letter: Char, limit: Int) -> Bool {
   any column in 0..query.size + 1 { not @rules_out(column, prices, query, letter, limit) }
 }
 
@@ -209,9 +242,78 @@ pub spec fn is_between(low: Char, letter: Char, high: Char?) -> Bool {
   low < letter and if high is some(end) { letter < end }
 }
 
-// Returns the lowest letter above `passed` that isn't hopeless after this row's prefix, or none if
-// they all are.
-pub fn Row.next_letter(self, prices: Prices, query: [Char], passed: Char, limit: Limit) -> Char? {
+// Returns the lowest letter above `passed` that isn't a dead end after `prefix`, or none if they
+// all are. There's a row for each start of the prefix.
+pub fn next_letter(
+  rows: [Row],
+  prices: Prices,
+  query: [Char],
+  prefix: [Char],
+  passed: Char,
+  limit: Limit,
+) -> Char? {
+  proved require are_rows_for(rows, prices, query, prefix, limit) and not prefix.has('\0')
+  claim if result is some(letter) {
+    letter > passed and not is_dead_end(prices, query, prefix + [letter], limit)
+  }
+
+  claim every letter: Char {
+    if is_between(passed, letter, result) { is_dead_end(prices, query, prefix + [letter], limit) }
+  }
+
+  single = rows[prefix.size].next_single(prices, query, passed, limit)
+  proof if single is some(letter) {
+    allowed_is_no_dead_end(prices, query, prefix, letter, rows[prefix.size], limit)
+  }
+
+  respelled = next_respelled(rows, prices, query, prefix, passed, limit) else return single
+  lower_of(single, respelled)
+}
+
+// Returns the lowest letter above `passed` that a longer entry can put after `prefix`, whether it
+// starts there or is already under way.
+fn next_respelled(
+  rows: [Row],
+  prices: Prices,
+  query: [Char],
+  prefix: [Char],
+  passed: Char,
+  limit: Limit,
+) -> Char? {
+  proved require are_rows_for(rows, prices, query, prefix, limit)
+  claim if result is some(letter) {
+    letter > passed and may_be_respelled(prices, query, prefix + [letter], limit)
+  }
+
+  claim every letter: Char {
+    if is_between(passed, letter, result) {
+      not may_be_respelled(prices, query, prefix + [letter], limit)
+    }
+  }
+
+  if prices.respellings.is_empty() { return none }
+
+  (first, last) = reach(rows, prices)
+  var lowest: Char? = none
+  for column in first + 1..min(last, query.size) + 1 {
+    for one in prices.respellings_ending(query[column - 1]) {
+      if not query[..column].ends_with(one.typed) or one.meant.has('\0') { continue }
+
+      for done, letter in one.meant {
+        if letter > passed
+            and prefix.ends_with(one.meant[..done])
+            and rows[prefix.size - done].cost(column - one.typed.size) + one.price <= limit {
+          lowest = lower_of(lowest, letter)
+        }
+      }
+    }
+  }
+
+  lowest
+}
+
+// Returns the lowest letter above `passed` that can follow this row's prefix with no longer entry.
+fn Row.next_single(self, prices: Prices, query: [Char], passed: Char, limit: Limit) -> Char? {
   proved require @fits(query)
   claim if result is some(letter) { letter > passed and @allows(prices, query, letter, limit) }
   claim every letter: Char {

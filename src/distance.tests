@@ -56,7 +56,7 @@ fn expect_row_as_in_model(teacher: Teacher, query: [Char], word: [Char], limit: 
     expect if cost <= limit { row.cost(column) == cost } else { row.cost(column) > limit }
   }
 
-  expect row.is_hopeless() == costs.all(cost => cost > limit)
+  expect row.is_empty() == costs.all(cost => cost > limit)
 }
 
 test "a row has the model's costs, as far as the limit" (

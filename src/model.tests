@@ -168,9 +168,19 @@ pub fn Teacher.cost(self, query: [Char], word: [Char]) -> Int {
   rest[0][0]
 }
 
-// The least that a word can cost if it begins with `prefix`. At best, it ends as the query does.
+// The least that a word can cost if it begins with `prefix`. At best, it finishes any entry that
+// the prefix stops in, and then ends as the query does.
 pub fn Teacher.least_cost_from(self, query: [Char], prefix: [Char]) -> Int {
-  costs = List.filled_by(query.size + 1, start => @cost(query, prefix + query[start..]))
+  var stems: List<List<Char>> = [copy prefix]
+  for one in @longer {
+    for done in 1..one.meant.size {
+      if prefix.ends_with(one.meant[..done]) { stems.push_unique(prefix + one.meant[done..]) }
+    }
+  }
+
+  costs = stems.flat_map(
+    stem => List.filled_by(query.size + 1, start => @cost(query, stem + query[start..]))
+  )
   costs.min() else never
 }
 

@@ -137,7 +137,7 @@ spec fn is_first_unsound(entries: [Entry], at: Size) -> Bool {
 }
 
 // Checks the prices, and keeps a copy of them.
-pub fn Prices.from_entries(costs: Costs, entries: [Entry]) -> Prices fails PricesError {
+export fn Prices.from_entries(costs: Costs, entries: [Entry]) -> Prices fails PricesError {
   claim succeeds == (costs.are_sound() and is_sound(entries))
   claim if succeeds { result.charges(costs) and result.lists_exactly(entries) }
   claim if fails error { error.describes(costs, entries) }

@@ -2,13 +2,13 @@
 // that prefix are kept, and only the rest are worked out.
 
 import ./distance as cost_table {
-  Cell, Limit, Row, agree, distance, is_between, is_dead_end, are_rows_for,
+  Cell, Limit, Row, agree, distance, is_between, is_dead_end, are_rows_for, next_letter, too_far,
 }
 import ./prices { Prices }
 
 part proofs/trail
 
-// `letters` is the current word, up to the first letter that makes it hopeless. There's a row for
+// `letters` is the current word, as far as it's worth following. There's a row for
 // each of its prefixes, including the empty one.
 pub type Trail { pub readonly query: List<Char>, letters: List<Char>, rows: List<Row> }
 
@@ -17,10 +17,11 @@ pub spec fn Trail.is_right(self, prices: Prices, limit: Int) -> Bool {
   are_rows_for(@rows, prices, @query, @letters, limit)
 }
 
-pub spec fn Trail.is_at(self, word: [Char]) -> Bool {
-  @rows.size == @letters.size + 1
-    and @letters.is_prefix_of(word)
-    and (@letters.size == word.size or @rows[@letters.size].is_hopeless())
+// The trail has the whole word, or stops just before a dead end.
+pub spec fn Trail.is_at(self, prices: Prices, word: [Char], limit: Int) -> Bool {
+  @letters.is_prefix_of(word)
+    and (@letters.size == word.size
+      or is_dead_end(prices, @query, word[..@letters.size + 1], limit))
 }
 
 pub fn Trail.new(prices: Prices, query: [Char], limit: Limit) -> Trail {
@@ -32,23 +33,28 @@ pub fn Trail.new(prices: Prices, query: [Char], limit: Limit) -> Trail {
 // Moves to a word, and returns its cost, or else some cost that's over the limit, as the word's is.
 // The limit may fall from one call to the next, but not rise.
 pub fn Trail.move_to(edit self, prices: Prices, word: [Char], limit: Limit) -> Cell {
-  proved require @is_right(prices, limit)
-  claim @query == old @query and @is_right(prices, limit) and @is_at(word)
+  proved require @is_right(prices, limit) and not word.has('\0')
+  claim @query == old @query and @is_right(prices, limit) and @is_at(prices, word, limit)
   claim agree(result, distance(prices, @query, word), limit)
 
   var depth = shared_prefix_size(@letters, word)
   @letters.truncate(depth)
   @rows.truncate(depth + 1)
-  while depth < word.size and not @rows[depth].is_hopeless() {
+  while depth < word.size {
     // The trail has got this far along the word.
     invariant depth <= word.size and @letters == word[..depth] and @is_right(prices, limit)
+
+    if @rows[depth].is_empty()
+        and next_letter(@rows, prices, @query, @letters, '\0', limit) is none {
+      proof cost_table.dead_end_is_too_far(prices, @query, word, depth + 1, limit)
+      return too_far
+    }
 
     @rows.push(Row.after(@rows, prices, @query, word[..depth + 1], limit))
     @letters.push(word[depth])
     depth += 1
   }
 
-  proof last_cell_is_the_cost(self, prices, word, limit)
   @rows[depth].cost(@query.size)
 }
 
@@ -62,23 +68,23 @@ pub spec fn is_leapt(word: [Char], other: [Char], key: List<Char>?) -> Bool {
 //
 // The key keeps as much of the word as it can, and then has one higher letter.
 pub fn Trail.leap(self, prices: Prices, word: [Char], limit: Limit) -> List<Char>? {
-  proved require @is_right(prices, limit) and @is_at(word)
+  proved require @is_right(prices, limit) and @is_at(prices, word, limit) and not word.has('\0')
   claim if result is some(key) { word < key and not is_dead_end(prices, @query, key, limit) }
-  claim if result is some(key) and not word.has('\0') { not key.has('\0') }
+  claim if result is some(key) { not key.has('\0') }
   claim every other: List<Char> {
     if is_leapt(word, other, result) { distance(prices, @query, other) > limit }
   }
 
-  for depth, row in reverse @rows {
+  for depth in reverse 0..@rows.size {
     // No longer prefix of the word has a higher letter left to try.
     invariant every deeper in depth..@rows.size { @is_closed(deeper, prices, word, none, limit) }
 
     // Any letter may follow the whole word, and every letter is above 0.
     passed = if depth < word.size { word[depth] } else { '\0' }
-    if row.next_letter(prices, @query, passed, limit) is some(letter) {
+    if next_letter(@rows[..depth + 1], prices, @query, word[..depth], passed, limit)
+        is some(letter) {
       key = word[..depth] + [letter]
       proof leap_is_safe(self, prices, word, depth, letter, limit)
-      proof cost_table.allowed_is_no_dead_end(prices, @query, word[..depth], letter, row, limit)
       return key
     }
   }

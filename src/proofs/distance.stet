@@ -26,7 +26,7 @@ pub proof fn ruled_out_is_dead_end(
 }
 
 // A letter that some cell allows doesn't lead to a dead end.
-pub proof fn allowed_is_no_dead_end(
+proof fn allowed_is_no_dead_end(
   prices: Prices,
   query: [Char],
   prefix: [Char],

@@ -1,20 +1,7 @@
 part of trail
 
-proof fn last_cell_is_the_cost(trail: Trail, prices: Prices, word: [Char], limit: Limit) {
-  require trail.is_right(prices, limit), trail.is_at(word)
-  claim agree(
-    trail.rows[trail.letters.size].cost(trail.query.size),
-    distance(prices, trail.query, word),
-    limit,
-  )
-
-  depth = trail.letters.size
-  if depth < word.size {
-    cost_table.dead_end_is_too_far(prices, trail.query, word, depth, limit)
-  }
-}
-
-// The row at `depth` rules out each letter that's above the word's own, and below `high`.
+// After `depth` letters of the word, each letter that's above its own and below `high` is a dead
+// end.
 spec fn Trail.is_closed(
   self,
   depth: Int,
@@ -23,11 +10,9 @@ spec fn Trail.is_closed(
   high: Char?,
   limit: Int,
 ) -> Bool {
-  0 <= depth < @rows.size and every letter: Char {
+  0 <= depth <= word.size and every letter: Char {
     if is_between(word.get(depth) else '\0', letter, high) {
-      every column in 0..@query.size + 1 {
-        @rows[depth].rules_out(column, prices, @query, letter, limit)
-      }
+      is_dead_end(prices, @query, word[..depth] + [letter], limit)
     }
   }
 }
@@ -40,8 +25,8 @@ spec fn fork(a: [Char], b: [Char]) -> Int {
   if a.is_empty() or b.is_empty() or a[0] != b[0] { 0 } else { 1 + fork(a[1..], b[1..]) }
 }
 
-// A later word leaves this one with a higher letter. That's beyond the trail's hopeless last row,
-// or at a row that rules the letter out.
+// A later word leaves this one with a higher letter. That's beyond the dead end where the trail
+// stops, or else that letter is a dead end itself.
 proof fn branch_is_too_far(
   trail: Trail,
   prices: Prices,
@@ -50,7 +35,9 @@ proof fn branch_is_too_far(
   high: Char?,
   limit: Limit,
 ) {
-  require trail.is_right(prices, limit), trail.is_at(word), is_leapt(word, other, none)
+  require trail.is_right(prices, limit),
+    trail.is_at(prices, word, limit),
+    is_leapt(word, other, none)
   require if fork(word, other) < trail.rows.size {
     trail.is_closed(fork(word, other), prices, word, high, limit)
   }
@@ -62,17 +49,11 @@ proof fn branch_is_too_far(
   claim distance(prices, trail.query, other) > limit
 
   depth = min(fork(word, other), trail.letters.size)
-  if depth < fork(word, other) {
-    cost_table.dead_end_is_too_far(prices, trail.query, other, depth, limit)
-  } else {
-    // The letter where it leaves is ruled out, so no word that goes on from there can match.
-    cost_table.ruled_out_is_dead_end(prices, trail.query, other[..depth], other[depth], limit)
-    cost_table.dead_end_is_too_far(prices, trail.query, other, depth + 1, limit)
-  }
+  cost_table.dead_end_is_too_far(prices, trail.query, other, depth + 1, limit)
 }
 
 proof fn end_is_safe(trail: Trail, prices: Prices, word: [Char], limit: Limit) {
-  require trail.is_right(prices, limit), trail.is_at(word)
+  require trail.is_right(prices, limit), trail.is_at(prices, word, limit)
   require every depth in 0..trail.rows.size { trail.is_closed(depth, prices, word, none, limit) }
   claim every other: List<Char> {
     if is_leapt(word, other, none) { distance(prices, trail.query, other) > limit }
@@ -89,7 +70,7 @@ proof fn leap_is_safe(
   letter: Char,
   limit: Limit,
 ) {
-  require trail.is_right(prices, limit), trail.is_at(word)
+  require trail.is_right(prices, limit), trail.is_at(prices, word, limit)
   require trail.is_closed(depth, prices, word, letter, limit)
   require every deeper in depth + 1..trail.rows.size {
     trail.is_closed(deeper, prices, word, none, limit)
