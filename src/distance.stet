@@ -171,18 +171,28 @@ pub fn Row.after(rows: [Row], prices: Prices, query: [Char], prefix: [Char], lim
   above = rows[rows.size - 1]
   letter = prefix[prefix.size - 1]
   (first, last) = reach(rows, prices)
+  has_respellings = not prices.respellings.is_empty()
   var row = Row { first, cells: [] }
   for column in first..query.size + 1 {
     var cost = above.cost(column) + prices.insertion
     if column > 0 {
-      cost = min(cost, above.cost(column - 1) + prices.of_typing(query[column - 1], letter))
       cost = min(cost, row.cost(column - 1) + prices.deletion)
-      for one in prices.respellings_ending(query[column - 1]) {
-        cost = min(cost, cost_ending_with(one, rows, query[..column], prefix))
+
+      // Looking in the teacher's table is the slow part, so it's skipped where it can't help.
+      (typed, before) = (query[column - 1], above.cost(column - 1))
+      if typed == letter or before < min(cost, limit) {
+        cost = min(cost, before + prices.of_typing(typed, letter))
+      }
+
+      if has_respellings {
+        for one in prices.respellings_ending(typed) {
+          cost = min(cost, cost_ending_with(one, rows, query[..column], prefix))
+        }
       }
     }
 
     if cost <= limit {
+      if row.cells.is_empty() { row.cells.reserve(above.cells.size + 1) }
       row.cells.push(cost)
     } else if column >= last {
       break  // Out of reach of the rows above, only deletions are left, and each costs more.
@@ -244,7 +254,7 @@ pub spec fn is_between(low: Char, letter: Char, high: Char?) -> Bool {
 
 // Returns the lowest letter above `passed` that isn't a dead end after `prefix`, or none if they
 // all are. There's a row for each start of the prefix.
-pub fn next_letter(
+pub inline fn next_letter(
   rows: [Row],
   prices: Prices,
   query: [Char],
@@ -265,6 +275,8 @@ pub fn next_letter(
   proof if single is some(letter) {
     allowed_is_no_dead_end(prices, query, prefix, letter, rows[prefix.size], limit)
   }
+
+  if prices.respellings.is_empty() { return single }
 
   respelled = next_respelled(rows, prices, query, prefix, passed, limit) else return single
   lower_of(single, respelled)
@@ -290,8 +302,6 @@ fn next_respelled(
       not may_be_respelled(prices, query, prefix + [letter], limit)
     }
   }
-
-  if prices.respellings.is_empty() { return none }
 
   (first, last) = reach(rows, prices)
   var lowest: Char? = none

@@ -185,7 +185,7 @@ fn Prices.ordinary(costs: Costs) -> Prices fails PricesError {
 }
 
 // Checks the table's entry at the position `at`, and lists it.
-fn Prices.add(edit self, at: Size, entry: Entry) fails PricesError {
+inline fn Prices.add(edit self, at: Size, entry: Entry) fails PricesError {
   if entry.typed.is_empty() or entry.meant.is_empty() { fail :empty_side(at) }
   if max(entry.typed.size, entry.meant.size) > longest_side { fail :long_side(at) }
   if not (are_letters(entry.typed) and are_letters(entry.meant)) { fail :not_a_letter(at) }

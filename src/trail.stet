@@ -83,14 +83,24 @@ pub fn Trail.leap(self, prices: Prices, word: [Char], limit: Limit) -> List<Char
     passed = if depth < word.size { word[depth] } else { '\0' }
     if next_letter(@rows[..depth + 1], prices, @query, word[..depth], passed, limit)
         is some(letter) {
-      key = word[..depth] + [letter]
       proof leap_is_safe(self, prices, word, depth, letter, limit)
-      return key
+      return joined(word[..depth], letter)
     }
   }
 
   proof end_is_safe(self, prices, word, limit)
   none
+}
+
+// This allocates once, where `+` would twice.
+fn joined(prefix: [Char], letter: Char) -> List<Char> {
+  claim result == prefix + [letter]
+
+  var letters = List<Char>()
+  letters.reserve(prefix.size + 1)
+  letters.extend(prefix)
+  letters.push(letter)
+  letters
 }
 
 fn shared_prefix_size(a: [Char], b: [Char]) -> Size {
