@@ -2,8 +2,8 @@
 //
 //     catalog WORDS TABLE QUERY...
 //
-// WORDS has a word on each line. TABLE is the teacher's, and each of its lines has the letter that's
-// typed, the letter that's meant, and a cost. Both are UTF-8.
+// WORDS has a word on each line. TABLE is the teacher's, and each of its lines has the letters that are
+// typed, the letters that are meant, and a cost. Both are UTF-8.
 #define _POSIX_C_SOURCE 200809L
 #include <inttypes.h>
 #include <locale.h>
@@ -36,6 +36,10 @@ static nearword_Answer seek(void *context, nearword_Str key) {
   };
 }
 
+static void print_letters(nearword_CharList letters) {
+  for (size_t i = 0; i < letters.size; i++) printf("%lc", letters.data[i]);
+}
+
 static void print_edit(const nearword_Edit *edit) {
   const nearword_Change *change = &edit->change;
   printf("    letter %" PRId64 ": ", edit->at + 1);
@@ -45,6 +49,12 @@ static void print_edit(const nearword_Edit *edit) {
   case nearword_Change_replaced: printf("%lc -> %lc", change->replaced.typed, change->replaced.meant); break;
   case nearword_Change_substituted:
     printf("%lc -> %lc, from the table", change->substituted.typed, change->substituted.meant);
+    break;
+  case nearword_Change_respelled:
+    print_letters(change->respelled.typed);
+    printf(" -> ");
+    print_letters(change->respelled.meant);
+    printf(", from the table");
     break;
   }
 
@@ -131,14 +141,20 @@ static void free_lines(Lines *lines) {
 
 static int compare_words(const void *a, const void *b) { return strcmp(*(char *const *)a, *(char *const *)b); }
 
-static bool parse_substitution(const char *line, nearword_Substitution *entry) {
-  wchar_t typed[2], meant[2];
-  char digits[12], extra;
-  if (sscanf(line, " %1ls%*[ \t]%1ls%*[ \t]%11[0-9] %c", typed, meant, digits, &extra) != 3) return false;
+static nearword_U32Slice side_of(const wchar_t *letters) {
+  return (nearword_U32Slice){.data = (const uint32_t *)letters, .size = wcslen(letters)};
+}
 
+// The sides may be of any length here, since nearword checks them. The caller frees them.
+static bool parse_entry(const char *line, nearword_Entry *entry) {
+  wchar_t *typed = calloc(strlen(line) + 1, sizeof *typed), *meant = calloc(strlen(line) + 1, sizeof *meant);
+  if (!typed || !meant) give_up("the table");
+
+  char digits[12] = "", extra;
+  int fields = sscanf(line, " %ls%*[ \t]%ls%*[ \t]%11[0-9] %c", typed, meant, digits, &extra);
   unsigned long long cost = strtoull(digits, NULL, 10);
-  *entry = (nearword_Substitution){.typed = typed[0], .meant = meant[0], .cost = (uint32_t)cost};
-  return cost <= UINT32_MAX;
+  *entry = (nearword_Entry){.typed = side_of(typed), .meant = side_of(meant), .cost = (uint32_t)cost};
+  return fields == 3 && cost <= UINT32_MAX;
 }
 
 static _Noreturn void refuse_line(const char *line, const char *why) {
@@ -148,21 +164,30 @@ static _Noreturn void refuse_line(const char *line, const char *why) {
 
 static nearword_Prices read_prices(const char *path) {
   Lines lines = read_lines(path);
-  nearword_Substitution *table = calloc(lines.count + 1, sizeof *table);
+  nearword_Entry *table = calloc(lines.count + 1, sizeof *table);
   if (!table) give_up(path);
   for (size_t i = 0; i < lines.count; i++) {
-    if (!parse_substitution(lines.at[i], &table[i])) refuse_line(lines.at[i], "isn't two letters and a cost");
+    if (!parse_entry(lines.at[i], &table[i])) refuse_line(lines.at[i], "isn't two spellings and a cost");
   }
 
-  nearword_PricesOrPricesError made = nearword_Prices_new(&costs, (nearword_SubstitutionSlice){table, lines.count});
+  nearword_PricesOrPricesError made = nearword_Prices_from_entries(&costs, (nearword_EntrySlice){table, lines.count});
   if (made.kind == nearword_PricesOrPricesError_failed) {
     switch (made.failed.kind) {
     case nearword_PricesError_free_substitution: refuse_line(lines.at[made.failed.free_substitution], "costs nothing");
-    case nearword_PricesError_same_letter: refuse_line(lines.at[made.failed.same_letter], "has one letter twice");
+    case nearword_PricesError_same_letter: {
+      size_t at = made.failed.same_letter;
+      refuse_line(lines.at[at], table[at].typed.size == 1 ? "has one letter twice" : "has one spelling twice");
+    }
     case nearword_PricesError_conflict: refuse_line(lines.at[made.failed.conflict], "contradicts an earlier one");
     case nearword_PricesError_not_a_letter: refuse_line(lines.at[made.failed.not_a_letter], "has something that isn't a letter");
-    default: abort();  // None of `costs` is 0.
+    case nearword_PricesError_long_side: refuse_line(lines.at[made.failed.long_side], "has a spelling of more than four letters");
+    default: abort();  // None of `costs` is 0, and a line that parses has no empty side.
     }
+  }
+
+  for (size_t i = 0; i < lines.count; i++) {
+    free((void *)table[i].typed.data);
+    free((void *)table[i].meant.data);
   }
 
   free(table);

@@ -44,6 +44,47 @@ expect 0 "$here/words.txt" "$here/keyboard.txt" овол уул сургуль �
   nothing is near
 END
 
+printf 'ts ц 1\ne э 1\ng г 1\n' > "$scratch/table"
+expect 0 "$here/words.txt" "$scratch/table" tsetseg <<END
+tsetseg
+  цэцэг (5)
+    letter 1: ts -> ц, from the table (1)
+    letter 3: e -> э, from the table (1)
+    letter 4: ts -> ц, from the table (1)
+    letter 6: e -> э, from the table (1)
+    letter 7: g -> г, from the table (1)
+END
+
+# A side may have four letters or several meanings, and an entry may be repeated.
+printf 'kh х 1\nshch щ 1\nkh х 1\nkh к 3\nо өглө 2\n' > "$scratch/table"
+expect 0 "$here/words.txt" "$scratch/table" оө <<END
+оө
+  өглөө (2)
+    letter 1: о -> өглө, from the table (2)
+  од (10)
+    letter 2: ө -> д (10)
+  ой (10)
+    letter 2: ө -> й (10)
+END
+
+# Takes a query in Latin letters, and the word that the Latin table should put first.
+expect_first() {
+  "$catalog" "$here/words.txt" "$here/latin.txt" "$1" > "$scratch/printed"
+  sed -n 2p "$scratch/printed" | grep -q "^  $2 (" || { echo "$1 didn't put $2 first"; exit 1; }
+}
+
+expect_first khuukhed хүүхэд
+expect_first tsetseg цэцэг
+expect_first shuvuu шувуу
+expect_first khicheel хичээл
+expect_first surguuli сургууль
+expect_first surguul сургууль
+expect_first oglo өглөө
+
+for letter in а б в г д е ё ж з и й к л м н о ө п р с т у ү ф х ц ч ш щ ъ ы ь э ю я; do
+  LC_ALL=C grep -q "^[a-z]* $letter [0-9]*$" "$here/latin.txt" || { echo "latin.txt can't spell $letter"; exit 1; }
+done
+
 expect 1 "$here/words.txt" "$here/keyboard.txt" "$(printf '\355\356\354')" <<END
 The query isn't UTF-8.
 END
@@ -108,16 +149,24 @@ done
 
 # Takes a line to add to the teacher's table, and why it's refused.
 expect_refusal() {
-  printf 'о ө 2\n%s\n' "$1" > "$scratch/table"
+  printf 'о ө 2\nkh х 1\n%s\n' "$1" > "$scratch/table"
   echo "The table's line \"$1\" $2." | expect 1 "$here/words.txt" "$scratch/table" ном
 }
 
 expect_refusal 'у ү 0' "costs nothing"
 expect_refusal 'у у 2' "has one letter twice"
 expect_refusal 'о ө 3' "contradicts an earlier one"
-expect_refusal 'уу ү 2' "isn't two letters and a cost"
-expect_refusal 'у ү -1' "isn't two letters and a cost"
-expect_refusal 'у ү 4294967296' "isn't two letters and a cost"
+expect_refusal 'sh ш 0' "costs nothing"
+expect_refusal 'kh kh 1' "has one spelling twice"
+expect_refusal 'kh х 2' "contradicts an earlier one"
+expect_refusal 'shchh щ 1' "has a spelling of more than four letters"
+expect_refusal "щ $(printf '%05000d' 0) 1" "has a spelling of more than four letters"
+expect_refusal ' х 1' "isn't two spellings and a cost"
+expect_refusal 'kh  1' "isn't two spellings and a cost"
+expect_refusal 'k h х 1' "isn't two spellings and a cost"
+expect_refusal "$(printf 'k\320 х 1')" "isn't two spellings and a cost"
+expect_refusal 'у ү -1' "isn't two spellings and a cost"
+expect_refusal 'у ү 4294967296' "isn't two spellings and a cost"
 
 # Suggestions that can't be written are a failure, whether they're few or fill a buffer.
 if [ -c /dev/full ]; then
