@@ -23,8 +23,13 @@ compile() {
 compile catalog
 sh hosts/c/test_catalog.sh dist/catalog
 
+# These two were written before there were longer entries, so they also show that such a caller still
+# builds, and gets the same answers.
 compile test_edits
 dist/test_edits
 
 compile test_library
 dist/test_library 1000000
+
+compile test_entries
+dist/test_entries

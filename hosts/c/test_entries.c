@@ -1,0 +1,280 @@
+// Checks longer entries as C sees them, in small random catalogs. The model here works in code points,
+// and calls none of the library.
+#define _POSIX_C_SOURCE 200809L
+#include <locale.h>
+#include <stdio.h>
+#include <stdlib.h>
+#include <string.h>
+#include <wchar.h>
+#include "nearword.h"
+
+#define EXPECT(condition) ((condition) ? (void)0 : (printf("FAILED at line %d: %s\n", __LINE__, #condition), exit(1)))
+
+enum { MAX_SIDE = 4, MAX_LETTERS = 12, MAX_TYPED = MAX_SIDE * MAX_LETTERS, MAX_LINES = 100, WORD_ROOM = 25 };
+
+typedef struct { wchar_t typed[MAX_SIDE + 1], meant[MAX_SIDE + 1]; uint32_t cost; } Line;
+
+static nearword_Costs costs;
+static Line lines[MAX_LINES];
+static size_t line_count;
+static char (*words)[WORD_ROOM];  // In strcmp's order, with no repeats.
+static size_t word_count;
+
+// How many longer edits were checked, by the sizes of their two sides.
+static size_t checked[MAX_SIDE + 1][MAX_SIDE + 1];
+
+static uint32_t below(uint32_t end) {
+  static unsigned seed = 1;
+  return rand_r(&seed) % end;
+}
+
+static nearword_U32Slice side_of(const wchar_t *letters) {
+  return (nearword_U32Slice){(const uint32_t *)letters, wcslen(letters)};
+}
+
+static nearword_PricesOrPricesError make_prices(void) {
+  nearword_Entry entries[MAX_LINES];
+  for (size_t i = 0; i < line_count; i++) {
+    entries[i] = (nearword_Entry){side_of(lines[i].typed), side_of(lines[i].meant), lines[i].cost};
+  }
+
+  return nearword_Prices_from_entries(&costs, (nearword_EntrySlice){entries, line_count});
+}
+
+static int compare_words(const void *a, const void *b) { return strcmp(a, b); }
+
+static void sort_words(size_t count) {
+  qsort(words, count, sizeof *words, compare_words);
+  word_count = 0;
+  for (size_t i = 0; i < count; i++) {
+    if (i == 0 || strcmp(words[i], words[word_count - 1]) != 0) memmove(words[word_count++], words[i], WORD_ROOM);
+  }
+}
+
+static nearword_Answer seek(void *context, nearword_Str key) {
+  (void)context;
+  size_t low = 0, high = word_count;
+  while (low < high) {
+    size_t middle = low + (high - low) / 2;
+    if (strncmp(words[middle], key.data, key.size) < 0) low = middle + 1;
+    else high = middle;
+  }
+
+  if (low == word_count) return (nearword_Answer){.kind = nearword_Answer_end};
+  return (nearword_Answer){.kind = nearword_Answer_word, .word = {(uint8_t *)words[low], strlen(words[low]), 0}};
+}
+
+static nearword_SuggestionList search(const nearword_Prices *prices, const wchar_t *query, nearword_Limits limits) {
+  char text[4 * MAX_TYPED + 1];
+  nearword_Bytes bytes = {(const uint8_t *)text, wcstombs(text, query, sizeof text)};
+  nearword_SuggestionListOrSearchError found = nearword_search(prices, bytes, &limits, seek, NULL);
+  EXPECT(found.kind == nearword_SuggestionListOrSearchError_ok);
+  return found.ok;
+}
+
+static bool starts_with(const wchar_t *text, const wchar_t *start) {
+  while (*start && *text == *start) text++, start++;
+  return !*start;
+}
+
+// Returns the teacher's price for two sides, or 0 if they aren't listed.
+static uint32_t listed(const wchar_t *typed, const wchar_t *meant) {
+  for (size_t i = 0; i < line_count; i++) {
+    if (!wcscmp(lines[i].typed, typed) && !wcscmp(lines[i].meant, meant)) return lines[i].cost;
+  }
+
+  return 0;
+}
+
+static uint64_t least(uint64_t a, uint64_t b) { return a < b ? a : b; }
+
+// Returns what each word of the index costs. A cell is for what's left of the query and the word.
+static uint64_t *plain_costs(const wchar_t *query) {
+  size_t typed = wcslen(query);
+  const Line *usable[MAX_TYPED + 1][MAX_LINES + 1] = {0};
+  for (size_t i = 0; i < typed; i++) {
+    for (size_t at = 0, count = 0; at < line_count; at++) {
+      if (starts_with(&query[i], lines[at].typed)) usable[i][count++] = &lines[at];
+    }
+  }
+
+  uint64_t *all = calloc(word_count + 1, sizeof *all), rest[MAX_TYPED + 1][MAX_LETTERS + 1];
+  EXPECT(all);
+  for (size_t w = 0; w < word_count; w++) {
+    wchar_t word[MAX_LETTERS + 1];
+    size_t meant = mbstowcs(word, words[w], MAX_LETTERS + 1);
+    for (size_t i = typed + 1; i-- > 0;) {
+      for (size_t j = meant + 1; j-- > 0;) {
+        rest[i][j] = (typed - i) * (uint64_t)costs.deletion + (meant - j) * (uint64_t)costs.insertion;
+        if (i == typed || j == meant) continue;
+
+        uint64_t best = least(rest[i + 1][j] + costs.deletion, rest[i][j + 1] + costs.insertion);
+        uint64_t charge = query[i] == word[j] ? 0 : costs.replacement;
+        for (const Line **line = usable[i]; *line; line++) {
+          if (!starts_with(&word[j], (*line)->meant)) continue;
+          size_t read = wcslen((*line)->typed), written = wcslen((*line)->meant);
+          if (read == 1 && written == 1) charge = (*line)->cost;
+          else best = least(best, rest[i + read][j + written] + (*line)->cost);
+        }
+
+        rest[i][j] = least(best, rest[i + 1][j + 1] + charge);
+      }
+    }
+
+    all[w] = rest[0][0];
+  }
+
+  return all;
+}
+
+static void copy_side(wchar_t *side, nearword_CharList letters) {
+  EXPECT(1 <= letters.size && letters.size <= MAX_SIDE);
+  memcpy(side, letters.data, letters.size * sizeof *side);
+}
+
+// Returns an edit's two sides, and what the teacher charges for an edit of its kind.
+static Line line_of(const nearword_Change *change) {
+  Line line = {0};
+  if (change->kind == nearword_Change_inserted) return (Line){{0}, {change->inserted}, costs.insertion};
+  if (change->kind == nearword_Change_deleted) return (Line){{change->deleted}, {0}, costs.deletion};
+  if (change->kind == nearword_Change_replaced) {
+    line = (Line){{change->replaced.typed}, {change->replaced.meant}, costs.replacement};
+    EXPECT(!listed(line.typed, line.meant));
+    return line;
+  }
+
+  if (change->kind == nearword_Change_substituted) {
+    line = (Line){{change->substituted.typed}, {change->substituted.meant}, 0};
+  } else {
+    EXPECT(change->kind == nearword_Change_respelled);
+    copy_side(line.typed, change->respelled.typed);
+    copy_side(line.meant, change->respelled.meant);
+    checked[wcslen(line.typed)][wcslen(line.meant)]++;
+  }
+
+  line.cost = listed(line.typed, line.meant);
+  return line;
+}
+
+// Makes the edits from left to right, checks each one, and expects to end up with the word.
+static void expect_edits(const wchar_t *query, const char *word, const nearword_Suggestion *found) {
+  wchar_t made[MAX_TYPED + MAX_SIDE * MAX_LETTERS + 1] = L"", wanted[MAX_LETTERS + 1];
+  int64_t read = 0;
+  uint64_t total = 0;
+  for (size_t i = 0; i < found->edits.size; i++) {
+    const nearword_Edit *edit = &found->edits.data[i];
+    Line line = line_of(&edit->change);
+    EXPECT(read <= edit->at && edit->at <= (int64_t)wcslen(query) && starts_with(&query[edit->at], line.typed));
+    EXPECT(edit->cost == line.cost && edit->cost > 0);
+    wcscat(wcsncat(made, &query[read], edit->at - read), line.meant);
+    read = edit->at + wcslen(line.typed);
+    total += edit->cost;
+  }
+
+  mbstowcs(wanted, word, MAX_LETTERS + 1);
+  EXPECT(!wcscmp(wcscat(made, &query[read]), wanted) && total == found->cost);
+}
+
+// Picks the cheapest word that's left, again and again, and expects the same suggestions.
+static void expect_closest(const wchar_t *query, nearword_Limits limits, nearword_SuggestionList found) {
+  uint64_t *plain = plain_costs(query);
+  size_t rank = 0;
+  for (; rank < limits.max_suggestions && rank < word_count; rank++) {
+    size_t best = 0;
+    for (size_t i = 1; i < word_count; i++) best = plain[i] < plain[best] ? i : best;
+    if (plain[best] > limits.max_cost) break;
+
+    EXPECT(rank < found.size);
+    const nearword_Suggestion *one = &found.data[rank];
+    EXPECT(one->word.size == strlen(words[best]) && !memcmp(one->word.data, words[best], one->word.size));
+    EXPECT(one->cost == plain[best]);
+    expect_edits(query, words[best], one);
+    plain[best] = UINT64_MAX;
+  }
+
+  EXPECT(rank == found.size);
+  free(plain);
+}
+
+// These take from one to four bytes.
+static void random_letters(wchar_t *letters, size_t size) {
+  for (size_t at = 0; at < size; at++) letters[at] = L"kө\x800\x10ffff"[below(4)];
+  letters[size] = 0;
+}
+
+// Strings together the typed or the meant sides of a few entries, and stray letters.
+static void random_word(wchar_t *letters, bool is_typed, size_t most) {
+  letters[0] = 0;
+  for (uint32_t parts = below(4); parts > 0; parts--) {
+    wchar_t part[MAX_SIDE + 1];
+    random_letters(part, 1);
+    if (line_count > 0 && below(4)) wcscpy(part, is_typed ? lines[below(line_count)].typed : lines[below(line_count)].meant);
+    wcsncat(letters, part, most - wcslen(letters));
+  }
+}
+
+static void run_round(void) {
+  // In some rounds, the prices are so high that a few of them add up to more than 32 bits hold.
+  uint32_t unit = below(4) ? 1 : UINT32_MAX / 9;
+  costs = (nearword_Costs){unit * (1 + below(9)), unit * (1 + below(9)), unit * (1 + below(9))};
+  line_count = 0;
+  for (uint32_t tries = below(8); tries > 0; tries--) {
+    Line line = {.cost = unit * (1 + below(7))};
+    random_letters(line.typed, 1 + below(MAX_SIDE));
+    random_letters(line.meant, 1 + below(MAX_SIDE));
+    if (wcscmp(line.typed, line.meant) && !listed(line.typed, line.meant)) lines[line_count++] = line;
+  }
+
+  wchar_t letters[MAX_LETTERS + 1];
+  size_t count = below(40);
+  for (size_t i = 0; i < count; i++) {
+    random_word(letters, false, (WORD_ROOM - 1) / 4);
+    wcstombs(words[i], letters, WORD_ROOM);
+  }
+
+  sort_words(count);
+  nearword_PricesOrPricesError prices = make_prices();
+  EXPECT(prices.kind == nearword_PricesOrPricesError_ok);
+  random_word(letters, true, MAX_LETTERS);
+  nearword_Limits limits = {.max_cost = least((uint64_t)unit * below(14), UINT32_MAX), .max_suggestions = below(8)};
+  nearword_SuggestionList found = search(&prices.ok, letters, limits);
+  nearword_drop_Prices(&prices.ok);  // The edits have their own copies of an entry's letters.
+  expect_closest(letters, limits, found);
+  nearword_drop_SuggestionList(&found);
+}
+
+static void test_small_catalogs(void) {
+  for (int round = 0; round < 20000; round++) run_round();
+  for (int typed = 1; typed <= MAX_SIDE; typed++) {
+    for (int meant = 1; meant <= MAX_SIDE; meant++) {
+      EXPECT(typed + meant == 2 ? checked[typed][meant] == 0 : checked[typed][meant] >= 100);
+    }
+  }
+}
+
+// Returns the error for a table of `kh х 1` and this entry.
+static nearword_PricesError refusal(nearword_U32Slice typed, nearword_U32Slice meant) {
+  nearword_Entry entries[] = {{side_of(L"kh"), side_of(L"х"), 1}, {typed, meant, 1}};
+  nearword_PricesOrPricesError made = nearword_Prices_from_entries(&costs, (nearword_EntrySlice){entries, 2});
+  EXPECT(made.kind == nearword_PricesOrPricesError_failed);
+  return made.failed;
+}
+
+static void test_refusals(void) {
+  nearword_PricesError error = refusal((nearword_U32Slice){NULL, 0}, side_of(L"х"));
+  EXPECT(error.kind == nearword_PricesError_empty_side && error.empty_side == 1);
+  error = refusal(side_of(L"shchh"), side_of(L"щ"));
+  EXPECT(error.kind == nearword_PricesError_long_side && error.long_side == 1);
+  error = refusal(side_of(L"sh"), (nearword_U32Slice){(uint32_t[]){U'ш', 0xd83d}, 2});
+  EXPECT(error.kind == nearword_PricesError_not_a_letter && error.not_a_letter == 1);
+}
+
+int main(void) {
+  EXPECT(setlocale(LC_CTYPE, "C.UTF-8"));
+  words = calloc(40, sizeof *words);
+  EXPECT(words);
+  test_small_catalogs();
+  test_refusals();
+  free(words);
+  return 0;
+}
