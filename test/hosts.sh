@@ -32,4 +32,4 @@ compile test_library
 dist/test_library 1000000
 
 compile test_entries
-dist/test_entries
+dist/test_entries hosts/c/latin.txt 1000000

@@ -1,16 +1,20 @@
-// Checks longer entries as C sees them, in small random catalogs. The model here works in code points,
-// and calls none of the library.
+// Checks longer entries as C sees them: in small random catalogs, and with the Latin table on an index
+// of real size. The model here works in code points, and calls none of the library.
+//
+//     test_entries LATIN_TABLE WORD_COUNT
 #define _POSIX_C_SOURCE 200809L
 #include <locale.h>
 #include <stdio.h>
 #include <stdlib.h>
 #include <string.h>
+#include <time.h>
 #include <wchar.h>
 #include "nearword.h"
 
 #define EXPECT(condition) ((condition) ? (void)0 : (printf("FAILED at line %d: %s\n", __LINE__, #condition), exit(1)))
 
 enum { MAX_SIDE = 4, MAX_LETTERS = 12, MAX_TYPED = MAX_SIDE * MAX_LETTERS, MAX_LINES = 100, WORD_ROOM = 25 };
+enum { CHECKED_QUERIES = 3 };
 
 typedef struct { wchar_t typed[MAX_SIDE + 1], meant[MAX_SIDE + 1]; uint32_t cost; } Line;
 
@@ -18,7 +22,7 @@ static nearword_Costs costs;
 static Line lines[MAX_LINES];
 static size_t line_count;
 static char (*words)[WORD_ROOM];  // In strcmp's order, with no repeats.
-static size_t word_count;
+static size_t word_count, seeks;
 
 // How many longer edits were checked, by the sizes of their two sides.
 static size_t checked[MAX_SIDE + 1][MAX_SIDE + 1];
@@ -53,6 +57,7 @@ static void sort_words(size_t count) {
 
 static nearword_Answer seek(void *context, nearword_Str key) {
   (void)context;
+  seeks++;
   size_t low = 0, high = word_count;
   while (low < high) {
     size_t middle = low + (high - low) / 2;
@@ -269,12 +274,101 @@ static void test_refusals(void) {
   EXPECT(error.kind == nearword_PricesError_not_a_letter && error.not_a_letter == 1);
 }
 
-int main(void) {
-  EXPECT(setlocale(LC_CTYPE, "C.UTF-8"));
-  words = calloc(40, sizeof *words);
-  EXPECT(words);
+static void read_table(const char *path) {
+  FILE *file = fopen(path, "r");
+  EXPECT(file);
+  Line line;
+  for (line_count = 0; fscanf(file, "%4ls %4ls %u", line.typed, line.meant, &line.cost) == 3; line_count++) {
+    EXPECT(line_count < MAX_LINES);
+    lines[line_count] = line;
+  }
+
+  EXPECT(feof(file));
+  fclose(file);
+}
+
+// Makes the same words as test_library.c does, in which the alphabet's first half is the more common.
+static void make_words(size_t count) {
+  unsigned seed = 1;
+  for (size_t i = 0; i < count; i++) {
+    wchar_t word[MAX_LETTERS + 1] = L"";
+    for (int at = 0, size = 3 + rand_r(&seed) % (MAX_LETTERS - 2); at < size; at++) {
+      int choices = rand_r(&seed) % 4 ? 17 : 35;
+      word[at] = L"абвгдеёжзийклмноөпрстуүфхцчшщъыьэюя"[rand_r(&seed) % choices];
+    }
+
+    wcstombs(words[i], word, WORD_ROOM);
+  }
+
+  sort_words(count);
+}
+
+// Spells each letter of a word in the first way that the table lists.
+static void type_in_latin(const char *word, wchar_t *query) {
+  wchar_t letters[MAX_LETTERS + 1];
+  query[0] = 0;
+  for (size_t at = 0, size = mbstowcs(letters, word, MAX_LETTERS + 1); at < size; at++) {
+    size_t i = 0;
+    while (wcscmp(lines[i].meant, (wchar_t[]){letters[at], 0})) EXPECT(++i < line_count);
+    wcscat(query, lines[i].typed);
+  }
+}
+
+typedef struct { size_t mean_seeks, in_top_five; } Outcome;
+
+// Searches for words of the index as they're typed in Latin letters.
+static Outcome test_pupils(const nearword_Prices *prices, uint32_t max_cost, int queries) {
+  nearword_Limits limits = {.max_cost = max_cost, .max_suggestions = 10};
+  size_t in_top_five = 0;
+  clock_t ticks = 0;
+  seeks = 0;
+  for (int i = 0; i < queries; i++) {
+    const char *word = words[below(word_count)];
+    wchar_t query[MAX_TYPED + 1];
+    type_in_latin(word, query);
+
+    clock_t start = clock();
+    nearword_SuggestionList found = search(prices, query, limits);
+    ticks += clock() - start;
+
+    if (i < CHECKED_QUERIES) expect_closest(query, limits, found);
+    for (size_t rank = 0; rank < least(found.size, 5); rank++) {
+      nearword_Text text = found.data[rank].word;
+      in_top_five += text.size == strlen(word) && !memcmp(text.data, word, text.size);
+    }
+
+    nearword_drop_SuggestionList(&found);
+  }
+
+  printf("%zu words, Latin, max_cost %u: %zu seeks and %.3f ms a search, and %zu of %d in the top five\n", word_count,
+         max_cost, seeks / queries, 1000.0 * ticks / CLOCKS_PER_SEC / queries, in_top_five, queries);
+  return (Outcome){seeks / queries, in_top_five};
+}
+
+static void test_large_index(const char *table_path, size_t size) {
+  costs = (nearword_Costs){.insertion = 10, .deletion = 10, .replacement = 10};
+  read_table(table_path);
+  nearword_PricesOrPricesError prices = make_prices();
+  EXPECT(prices.kind == nearword_PricesOrPricesError_ok);
+  make_words(size);
+
+  // It still leaps. A typed letter such as i has several meanings, and each is a prefix that can match,
+  // so it takes a few times the seeks that test_library.c allows.
+  EXPECT(test_pupils(&prices.ok, 9, 300).mean_seeks < 100);
+  Outcome usual = test_pupils(&prices.ok, 14, 300);
+  EXPECT(usual.mean_seeks < 3000 && usual.in_top_five >= 290);
+  EXPECT(test_pupils(&prices.ok, 24, 40).mean_seeks < 70 * 1000);
+  nearword_drop_Prices(&prices.ok);
+}
+
+int main(int argc, char **argv) {
+  EXPECT(argc == 3 && setlocale(LC_CTYPE, "C.UTF-8"));
+  size_t size = strtoul(argv[2], NULL, 10);
+  words = calloc(size, sizeof *words);
+  EXPECT(words && size >= 40);
   test_small_catalogs();
   test_refusals();
+  test_large_index(argv[1], size);
   free(words);
   return 0;
 }
