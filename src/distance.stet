@@ -12,6 +12,8 @@ part proofs/distance
 // Defines the cost of turning `query` into `word`. The last step is an insertion, a deletion,
 // typing one letter for another, or a longer entry, whichever gives the least.
 pub spec fn distance(prices: Prices, query: [Char], word: [Char]) -> Int {
+  opaque
+
   decreases (query.size + word.size, 1, 0)
   claim result >= 0
 
@@ -34,7 +36,7 @@ pub spec fn distance(prices: Prices, query: [Char], word: [Char]) -> Int {
 }
 
 // Whether a longer entry can be the last step in turning `query` into `word`.
-pub spec fn can_end(one: Respelling, query: [Char], word: [Char]) -> Bool {
+spec fn can_end(one: Respelling, query: [Char], word: [Char]) -> Bool {
   one.typed.size <= query.size
     and one.meant.size <= word.size
     and query[query.size - one.typed.size..] == one.typed
@@ -49,7 +51,10 @@ spec fn least_with(
   word: [Char],
   ordinary: Int,
 ) -> Int {
+  opaque
+
   decreases (query.size + word.size, 0, options.size)
+  claim if ordinary >= 0 { result >= 0 }
 
   one = options.last() else return ordinary
   others = least_with(options[..options.size - 1], prices, query, word, ordinary)
@@ -80,13 +85,34 @@ pub spec fn is_under_way(
       <= limit
 }
 
-// The last letter of `prefix` may have come from a longer entry, within the limit.
-pub spec fn may_be_respelled(prices: Prices, query: [Char], prefix: [Char], limit: Int) -> Bool {
+// From this column, the entry can put `letter` after `prefix`.
+pub spec fn can_write(
+  one: Respelling,
+  column: Int,
+  prices: Prices,
+  query: [Char],
+  prefix: [Char],
+  letter: Char,
+  limit: Int,
+) -> Bool {
+  opaque
+  any done in 0..one.meant.size {
+    one.meant[done] == letter and is_under_way(one, column, done, prices, query, prefix, limit)
+  }
+}
+
+// Some longer entry can put `letter` after `prefix`.
+pub spec fn can_respell(
+  prices: Prices,
+  query: [Char],
+  prefix: [Char],
+  letter: Char,
+  limit: Int,
+) -> Bool {
+  opaque
   any column in 1..query.size + 1 {
     any one in prices.respellings_ending(query[column - 1]) {
-      any done in 1..one.meant.size + 1 {
-        is_under_way(one, column, done, prices, query, prefix, limit)
-      }
+      can_write(one, column, prices, query, prefix, letter, limit)
     }
   }
 }
@@ -96,7 +122,9 @@ pub spec fn may_be_respelled(prices: Prices, query: [Char], prefix: [Char], limi
 pub spec fn is_dead_end(prices: Prices, query: [Char], prefix: [Char], limit: Int) -> Bool {
   opaque
   (every column in 0..query.size + 1 { distance(prices, query[..column], prefix) > limit })
-    and not may_be_respelled(prices, query, prefix, limit)
+    and if prefix.last() is some(letter) {
+      not can_respell(prices, query, prefix[..prefix.size - 1], letter, limit)
+    }
 }
 
 // Two costs are the same, or else both are over the limit.
@@ -169,33 +197,25 @@ pub fn Row.after(rows: [Row], prices: Prices, query: [Char], prefix: [Char], lim
   claim result.is_for(prices, query, prefix, limit)
 
   above = rows[rows.size - 1]
-  letter = prefix[prefix.size - 1]
   (first, last) = reach(rows, prices)
-  has_respellings = not prices.respellings.is_empty()
+  proof before_reach_is_too_far(rows, prices, query, prefix, first, last, first - 1, limit)
   var row = Row { first, cells: [] }
   for column in first..query.size + 1 {
-    var cost = above.cost(column) + prices.insertion
-    if column > 0 {
-      cost = min(cost, row.cost(column - 1) + prices.deletion)
-
-      // Looking in the teacher's table is the slow part, so it's skipped where it can't help.
-      (typed, before) = (query[column - 1], above.cost(column - 1))
-      if typed == letter or before < min(cost, limit) {
-        cost = min(cost, before + prices.of_typing(typed, letter))
-      }
-
-      if has_respellings {
-        for one in prices.respellings_ending(typed) {
-          cost = min(cost, cost_ending_with(one, rows, query[..column], prefix))
-        }
-      }
+    invariant row.first >= first and row.first + row.cells.size == column
+    invariant every done in 0..column {
+      agree(row.cost(done), distance(prices, query[..done], prefix), limit)
     }
 
+    cost = cell_after(rows, prices, query, prefix, column, row.cost(column - 1), limit)
     if cost <= limit {
       if row.cells.is_empty() { row.cells.reserve(above.cells.size + 1) }
       row.cells.push(cost)
     } else if column >= last {
-      break  // Out of reach of the rows above, only deletions are left, and each costs more.
+      // Out of reach of the rows above, only deletions are left, and each costs more.
+      proof after_reach_is_too_far(
+        rows, prices, query, prefix, first, last, column, query.size, limit,
+      )
+      break
     } else if row.cells.is_empty() {
       row.first += 1
     } else {
@@ -207,13 +227,91 @@ pub fn Row.after(rows: [Row], prices: Prices, query: [Char], prefix: [Char], lim
   row
 }
 
+// Returns a cell of the row for `prefix`, given the one on its left. That's the least of the ways
+// to reach it in one step, as far as the limit.
+inline fn cell_after(
+  rows: [Row],
+  prices: Prices,
+  query: [Char],
+  prefix: [Char],
+  column: Size,
+  left: Cell,
+  limit: Limit,
+) -> Int {
+  proved require prefix.size > 0
+    and are_rows_for(rows, prices, query, prefix[..prefix.size - 1], limit)
+  proved require column <= query.size
+    and if column > 0 {
+      agree(left, distance(prices, query[..column - 1], prefix), limit)
+    }
+
+  claim result >= 0 and agree(result, distance(prices, query[..column], prefix), limit)
+
+  proof last_step(prices, query, prefix, column, prefix.size)
+  proof cell_is_right(rows, prices, query, prefix, column, prefix.size - 1, limit)
+  above = rows[rows.size - 1]
+  var cost = above.cost(column) + prices.insertion
+  if column == 0 { return cost }
+  cost = min(cost, left + prices.deletion)
+
+  // Looking in the teacher's table is the slow part, so it's skipped where it can't help.
+  proof cell_is_right(rows, prices, query, prefix, column - 1, prefix.size - 1, limit)
+  (typed, meant) = (query[column - 1], prefix[prefix.size - 1])
+  before = above.cost(column - 1)
+  if typed == meant or before < min(cost, limit) {
+    cost = min(cost, before + prices.of_typing(typed, meant))
+  }
+
+  if prices.respellings.is_empty() { return cost }
+
+  spec ordinary = cost
+  spec here = distance(prices, query[..column], prefix)
+  options = prices.respellings_ending(typed)
+  for at, one in options {
+    invariant 0 <= cost <= ordinary and (cost > limit or cost >= here)
+    invariant every done in options[..at] {
+      if explains(done, prices, query, prefix, column, prefix.size) and here <= limit {
+        cost <= here
+      }
+    }
+
+    proof respelling_is_right(one, rows, prices, query, prefix, column, prefix.size, limit)
+    cost = min(cost, cost_ending_with(one, rows, query, prefix, column, prefix.size))
+  }
+
+  cost
+}
+
+// Every cell that one step from these rows may lead to is in the columns from `first` to `last`.
+spec fn is_reach(rows: [Row], prices: Prices, first: Int, last: Int) -> Bool {
+  rows.size > 0
+    and 0 <= first <= rows[rows.size - 1].first
+    and rows[rows.size - 1].first + rows[rows.size - 1].cells.size <= last
+    and (prices.respellings.is_empty()
+      or every depth in max(0, rows.size - longest_side)..rows.size {
+        rows[depth].leads_within(first, last)
+      })
+}
+
+spec fn Row.leads_within(self, first: Int, last: Int) -> Bool {
+  @cells.is_empty() or (first <= @first and @first + @cells.size - 1 + longest_side <= last)
+}
+
 // Returns the first and last columns of the next row that one step from these rows may lead to.
 fn reach(rows: [Row], prices: Prices) -> (Size, Int) {
+  proved require rows.size > 0
+  claim is_reach(rows, prices, result.0, result.1)
+
   above = rows[rows.size - 1]
   var first = above.first, last = above.first + above.cells.size
   if prices.respellings.is_empty() { return (first, last) }
 
-  for row in rows.last_items(longest_side) {
+  start = max(0, rows.size - longest_side)
+  for depth in start..rows.size {
+    invariant first <= above.first and above.first + above.cells.size <= last
+    invariant every done in start..depth { rows[done].leads_within(first, last) }
+
+    row = rows[depth]
     if row.cells.is_empty() { continue }
     first = min(first, row.first)
     last = max(last, row.first + row.cells.size - 1 + longest_side)
@@ -222,11 +320,37 @@ fn reach(rows: [Row], prices: Prices) -> (Size, Int) {
   (first, last)
 }
 
-// Returns the cost of turning `typed`, which is a start of the query, into `prefix`, with a longer
-// entry as the last step. It's over every limit if the entry doesn't apply there.
-pub fn cost_ending_with(one: Respelling, rows: [Row], typed: [Char], prefix: [Char]) -> Int {
-  if not (prefix.ends_with(one.meant) and typed.ends_with(one.typed)) { return too_far }
-  rows[prefix.size - one.meant.size].cost(typed.size - one.typed.size) + one.price
+// A longer entry's two sides end at this column of the query and this depth in the word.
+pub spec fn applies(one: Respelling, query: [Char], word: [Char], column: Int, depth: Int) -> Bool {
+  one.typed.size <= column <= query.size
+    and one.meant.size <= depth <= word.size
+    and query[column - one.typed.size..column] == one.typed
+    and word[depth - one.meant.size..depth] == one.meant
+}
+
+// Returns the cost of a cell if a longer entry is the last step to it. That's over every limit if
+// the entry doesn't apply there.
+pub fn cost_ending_with(
+  one: Respelling,
+  rows: [Row],
+  query: [Char],
+  word: [Char],
+  column: Size,
+  depth: Size,
+) -> Int {
+  proved require column <= query.size and depth <= word.size and depth <= rows.size
+  claim result
+    == if applies(one, query, word, column, depth) {
+      rows[depth - one.meant.size].cost(column - one.typed.size) + one.price
+    } else {
+      too_far
+    }
+
+  if not (word[..depth].ends_with(one.meant) and query[..column].ends_with(one.typed)) {
+    return too_far
+  }
+
+  rows[depth - one.meant.size].cost(column - one.typed.size) + one.price
 }
 
 // From this cell, it costs too much both to insert the letter and to have mistyped it.
@@ -271,19 +395,37 @@ pub inline fn next_letter(
     if is_between(passed, letter, result) { is_dead_end(prices, query, prefix + [letter], limit) }
   }
 
-  single = rows[prefix.size].next_single(prices, query, passed, limit)
-  proof if single is some(letter) {
-    allowed_is_no_dead_end(prices, query, prefix, letter, rows[prefix.size], limit)
+  row = rows[prefix.size]
+  single = row.next_single(prices, query, passed, limit)
+  respelled = if prices.respellings.is_empty() {
+    none
+  } else {
+    next_respelled(rows, prices, query, prefix, passed, limit)
   }
 
-  if prices.respellings.is_empty() { return single }
+  lowest = if respelled is some(letter) { lower_of(single, letter) } else { single }
 
-  respelled = next_respelled(rows, prices, query, prefix, passed, limit) else return single
-  lower_of(single, respelled)
+  prove row.is_for(prices, query, prefix, limit)
+  proof if single is some(letter) {
+    allowed_is_no_dead_end(prices, query, prefix, letter, row, limit)
+  }
+
+  proof if respelled is some(letter) {
+    respelled_is_no_dead_end(prices, query, prefix, letter, limit)
+  }
+
+  prove every letter: Char {
+    if is_between(passed, letter, lowest) { is_dead_end(prices, query, prefix + [letter], limit) }
+  } by {
+    prove is_between(passed, letter, single) and is_between(passed, letter, respelled)
+    prove not can_respell(prices, query, prefix, letter, limit)
+    ruled_out_by_row(prices, query, prefix, letter, row, limit)
+  }
+
+  lowest
 }
 
-// Returns the lowest letter above `passed` that a longer entry can put after `prefix`, whether it
-// starts there or is already under way.
+// Returns the lowest letter above `passed` that a longer entry can put after `prefix`.
 fn next_respelled(
   rows: [Row],
   prices: Prices,
@@ -294,29 +436,98 @@ fn next_respelled(
 ) -> Char? {
   proved require are_rows_for(rows, prices, query, prefix, limit)
   claim if result is some(letter) {
-    letter > passed and may_be_respelled(prices, query, prefix + [letter], limit)
+    letter > passed and can_respell(prices, query, prefix, letter, limit)
   }
 
   claim every letter: Char {
-    if is_between(passed, letter, result) {
-      not may_be_respelled(prices, query, prefix + [letter], limit)
-    }
+    if is_between(passed, letter, result) { not can_respell(prices, query, prefix, letter, limit) }
   }
 
   (first, last) = reach(rows, prices)
   var lowest: Char? = none
   for column in first + 1..min(last, query.size) + 1 {
-    for one in prices.respellings_ending(query[column - 1]) {
-      if not query[..column].ends_with(one.typed) or one.meant.has('\0') { continue }
+    invariant if lowest is some(letter) {
+      letter > passed and can_respell(prices, query, prefix, letter, limit)
+    }
 
-      for done, letter in one.meant {
-        if letter > passed
-            and prefix.ends_with(one.meant[..done])
-            and rows[prefix.size - done].cost(column - one.typed.size) + one.price <= limit {
-          lowest = lower_of(lowest, letter)
-        }
+    invariant every letter: Char {
+      if is_between(passed, letter, lowest) {
+        every done in first + 1..column { is_closed_at(done, prices, query, prefix, letter, limit) }
       }
     }
+
+    spec earlier = lowest
+    options = prices.respellings_ending(query[column - 1])
+    for at, one in options {
+      invariant if lowest is some(letter) {
+        letter > passed and can_respell(prices, query, prefix, letter, limit)
+      }
+
+      invariant if earlier is some(bound) { lowest is some(letter) and letter <= bound }
+      invariant every letter: Char {
+        if is_between(passed, letter, lowest) {
+          every done in options[..at] {
+            not can_write(done, column, prices, query, prefix, letter, limit)
+          }
+        }
+      }
+
+      letter = next_written(one, column, rows, prices, query, prefix, passed, limit) else continue
+      prove can_respell(prices, query, prefix, letter, limit)
+      lowest = lower_of(lowest, letter)
+    }
+  }
+
+  prove every letter: Char {
+    if is_between(passed, letter, lowest) { not can_respell(prices, query, prefix, letter, limit) }
+  } by {
+    only_reach_respells(rows, prices, query, prefix, letter, first, last, limit)
+  }
+
+  lowest
+}
+
+// Returns the lowest letter above `passed` that one entry can put after `prefix`, whether it starts
+// there or is already under way. Its typed letters have to end at `column`.
+fn next_written(
+  one: Respelling,
+  column: Size,
+  rows: [Row],
+  prices: Prices,
+  query: [Char],
+  prefix: [Char],
+  passed: Char,
+  limit: Limit,
+) -> Char? {
+  proved require are_rows_for(rows, prices, query, prefix, limit) and column <= query.size
+  claim if result is some(letter) {
+    letter > passed and can_write(one, column, prices, query, prefix, letter, limit)
+  }
+
+  claim every letter: Char {
+    if is_between(passed, letter, result) {
+      not can_write(one, column, prices, query, prefix, letter, limit)
+    }
+  }
+
+  if not query[..column].ends_with(one.typed) or one.meant.has('\0') { return none }
+
+  var lowest: Char? = none
+  for done, letter in one.meant {
+    invariant if lowest is some(found) {
+      found > passed and can_write(one, column, prices, query, prefix, found, limit)
+    }
+
+    invariant every earlier in 0..done {
+      if is_under_way(one, column, earlier, prices, query, prefix, limit) {
+        not is_between(passed, one.meant[earlier], lowest)
+      }
+    }
+
+    is_possible = prefix.ends_with(one.meant[..done])
+      and rows[prefix.size - done].cost(column - one.typed.size) + one.price <= limit
+    prove is_possible == is_under_way(one, column, done, prices, query, prefix, limit)
+    if letter > passed and is_possible { lowest = lower_of(lowest, letter) }
   }
 
   lowest

@@ -1,6 +1,8 @@
 // Explains a suggestion, by finding the edits behind its cost.
 
-import ./distance { Row, agree, are_rows_for, cost_ending_with, distance }
+import ./distance as cost_table {
+  applies, explains, Row, agree, are_rows_for, cost_ending_with, distance,
+}
 import ./prices { Prices, Respelling }
 
 part proofs/edits
@@ -105,7 +107,7 @@ pub fn edits_between(prices: Prices, query: [Char], word: [Char], cost: u32) -> 
     invariant leads_to(prices, edits.reversed(), query, column, word[depth..])
     invariant total(edits.reversed()) + distance(prices, query[..column], word[..depth]) == cost
 
-    proof cell_is_least(prices, query, word, column, depth)
+    proof cost_table.last_step(prices, query, word, column, depth)
     proof neighbors_are_right(prices, query, word, rows, column, depth, cost)
     spec later = edits.reversed()
     here = rows[depth].cost(column)
@@ -122,13 +124,18 @@ pub fn edits_between(prices: Prices, query: [Char], word: [Char], cost: u32) -> 
       }
 
       options = prices.respellings_ending(typed)
-      if options.first_where(
-        one => here == cost_ending_with(one, rows, query[..column], word[..depth])
-      ) is some(one) {
+      if options.first_where(one => here == cost_ending_with(one, rows, query, word, column, depth))
+          is some(one) {
+        proof respelling_explains(one, prices, query, word, rows, column, depth, cost)
         column -= one.typed.size
         depth -= one.meant.size
         edits.push(respelling(column, one))
+        proof step_back(prices, query, word, edits.reversed(), later, depth)
         continue
+      }
+
+      prove every one in options { not explains(one, prices, query, word, column, depth) } by {
+        respelling_explains(one, prices, query, word, rows, column, depth, cost)
       }
     }
 

@@ -1,5 +1,7 @@
 // What each edit costs: three ordinary prices, and a teacher's table.
 
+part proofs/prices
+
 // The prices of ordinary edits, which turn what was typed into a word. Each has to be at least 1.
 pub data Costs {
   insertion: u32,    // The word has a letter that wasn't typed.
@@ -69,6 +71,7 @@ spec fn Entry.is_sound(self) -> Bool {
 
 // Each entry is sound, and contradicts no other.
 spec fn is_sound(entries: [Entry]) -> Bool {
+  opaque
   every a in entries {
     a.is_sound() and every b in entries {
       if a.typed == b.typed and a.meant == b.meant { a.cost == b.cost }
@@ -96,6 +99,7 @@ spec fn Prices.lists(self, entry: Entry) -> Bool {
 
 // Each entry is listed at its cost, and nothing else is listed.
 spec fn Prices.lists_exactly(self, entries: [Entry]) -> Bool {
+  opaque
   (every entry in entries { @lists(entry) })
     and (every typed: Char {
       every meant: Char {
@@ -146,7 +150,10 @@ export fn Prices.from_entries(costs: Costs, entries: [Entry]) -> Prices fails Pr
   for at, entry in entries {
     invariant is_sound(entries[..at]) and prices.lists_exactly(entries[..at])
 
+    proof sound_table_has_no_fault(prices, entries, at)
+    spec earlier = prices
     prices.add(at, entry)
+    proof table_grows(earlier, prices, entries, at)
   }
 
   prices
@@ -170,7 +177,10 @@ export fn Prices.new(costs: Costs, entries: [Substitution]) -> Prices fails Pric
     invariant is_sound(as_entries(entries)[..at])
       and prices.lists_exactly(as_entries(entries)[..at])
 
+    proof sound_table_has_no_fault(prices, as_entries(entries), at)
+    spec earlier = prices
     prices.add(at, Entry { typed: [one.typed], meant: [one.meant], cost: one.cost })
+    proof table_grows(earlier, prices, as_entries(entries), at)
   }
 
   prices
@@ -186,6 +196,9 @@ fn Prices.ordinary(costs: Costs) -> Prices fails PricesError {
 
 // Checks the table's entry at the position `at`, and lists it.
 inline fn Prices.add(edit self, at: Size, entry: Entry) fails PricesError {
+  claim if succeeds { @adds(old self, entry) }
+  claim if fails error { error.is_fault_of(old self, at, entry) }
+
   if entry.typed.is_empty() or entry.meant.is_empty() { fail :empty_side(at) }
   if max(entry.typed.size, entry.meant.size) > longest_side { fail :long_side(at) }
   if not (are_letters(entry.typed) and are_letters(entry.meant)) { fail :not_a_letter(at) }
@@ -197,6 +210,8 @@ inline fn Prices.add(edit self, at: Size, entry: Entry) fails PricesError {
   } else {
     typed = entry.typed.map(number => Char(number))
     meant = entry.meant.map(number => Char(number))
+    proof letters_keep_their_numbers(entry.typed, typed)
+    proof letters_keep_their_numbers(entry.meant, meant)
     @add_respelling(Respelling { typed, meant, price })
   }
 
@@ -210,15 +225,30 @@ fn Prices.add_substitution(edit self, typed: Char, meant: Char, price: Price) ->
   @substitutions.get_or_insert(typed, Map()).get_or_insert(meant, price)
 }
 
-fn Prices.add_respelling(edit self, take new: Respelling) -> Price {
+fn Prices.add_respelling(edit self, new: Respelling) -> Price {
+  spec key = new.typed[new.typed.size - 1]
+  spec before = (old self).respellings_ending(key)
+
+  claim identical(self, Prices { ..old self, respellings: @respellings })
+  claim every other: Char {
+    other == key or @respellings_ending(other) == (old self).respellings_ending(other)
+  }
+
+  claim if any one in before { one.typed == new.typed and one.meant == new.meant } {
+    @respellings_ending(key) == before and any one in before {
+      one.typed == new.typed and one.meant == new.meant and one.price == result
+    }
+  } else {
+    @respellings_ending(key) == before + [new] and result == new.price
+  }
+
   last = new.typed[new.typed.size - 1]
   for one in @respellings_ending(last) {
     if one.typed == new.typed and one.meant == new.meant { return one.price }
   }
 
-  price = new.price
   @respellings.get_or_insert(last, []).push(new)
-  price
+  new.price
 }
 
 // Returns the longer entries whose typed side ends with this letter.

@@ -1,17 +1,369 @@
 part of distance
 
+// The cost of a cell, if this entry is the last step to it.
+pub spec fn cost_by(
+  one: Respelling,
+  prices: Prices,
+  query: [Char],
+  word: [Char],
+  column: Int,
+  depth: Int,
+) -> Int {
+  if not applies(one, query, word, column, depth) { return 0 }
+  distance(prices, query[..column - one.typed.size], word[..depth - one.meant.size]) + one.price
+}
+
+// This entry is the last step of a cheapest way to a cell.
+pub spec fn explains(
+  one: Respelling,
+  prices: Prices,
+  query: [Char],
+  word: [Char],
+  column: Int,
+  depth: Int,
+) -> Bool {
+  applies(one, query, word, column, depth)
+    and distance(prices, query[..column], word[..depth])
+      == cost_by(one, prices, query, word, column, depth)
+}
+
+proof fn least_with_is_least(
+  options: [Respelling],
+  prices: Prices,
+  query: [Char],
+  word: [Char],
+  column: Int,
+  depth: Int,
+  ordinary: Int,
+) {
+  require 0 <= column <= query.size, 0 <= depth <= word.size
+  decreases options.size
+
+  spec least = least_with(options, prices, query[..column], word[..depth], ordinary)
+
+  claim least <= ordinary
+  claim every one in options {
+    if applies(one, query, word, column, depth) {
+      least <= cost_by(one, prices, query, word, column, depth)
+    }
+  }
+
+  claim least == ordinary or any one in options {
+    applies(one, query, word, column, depth)
+      and least == cost_by(one, prices, query, word, column, depth)
+  }
+
+  if options.last() is some(newest) {
+    least_with_is_least(options[..options.size - 1], prices, query, word, column, depth, ordinary)
+    prove can_end(newest, query[..column], word[..depth])
+      == applies(newest, query, word, column, depth)
+    others =
+      least_with(options[..options.size - 1], prices, query[..column], word[..depth], ordinary)
+    prove least
+      == if applies(newest, query, word, column, depth) {
+        min(others, cost_by(newest, prices, query, word, column, depth))
+      } else {
+        others
+      }
+  }
+}
+
+// The least cost of a cell, if its last step isn't a longer entry.
+pub spec fn ordinary_cost(
+  prices: Prices,
+  query: [Char],
+  word: [Char],
+  column: Int,
+  depth: Int,
+) -> Int {
+  if not (0 <= column <= query.size and 0 <= depth <= word.size) or (column == 0 and depth == 0) {
+    return 0
+  }
+
+  if column == 0 {
+    return distance(prices, query[..column], word[..depth - 1]) + prices.insertion
+  }
+
+  if depth == 0 {
+    return distance(prices, query[..column - 1], word[..depth]) + prices.deletion
+  }
+
+  by_inserting = distance(prices, query[..column], word[..depth - 1]) + prices.insertion
+  by_deleting = distance(prices, query[..column - 1], word[..depth]) + prices.deletion
+  by_typing = distance(prices, query[..column - 1], word[..depth - 1])
+    + prices.of_typing(query[column - 1], word[depth - 1])
+  min(by_typing, min(by_inserting, by_deleting))
+}
+
+// Restates `distance` by positions: no step gives a cell a lower cost, and one gives it its own.
+pub proof fn last_step(prices: Prices, query: [Char], word: [Char], column: Int, depth: Int) {
+  require 0 <= column <= query.size, 0 <= depth <= word.size
+
+  spec here = distance(prices, query[..column], word[..depth])
+  spec ordinary = ordinary_cost(prices, query, word, column, depth)
+
+  claim here <= ordinary
+  claim if column > 0 {
+    every one in prices.respellings_ending(query[column - 1]) {
+      if applies(one, query, word, column, depth) {
+        here <= cost_by(one, prices, query, word, column, depth)
+      }
+    }
+  }
+
+  claim here == ordinary
+    or (column > 0 and any one in prices.respellings_ending(query[column - 1]) {
+      explains(one, prices, query, word, column, depth)
+    })
+
+  if column > 0 and depth > 0 {
+    options = prices.respellings_ending(query[column - 1])
+    prove here == least_with(options, prices, query[..column], word[..depth], ordinary) by {
+      unfold distance(prices, query[..column], word[..depth]) 1
+    }
+
+    least_with_is_least(options, prices, query, word, column, depth, ordinary)
+  } else {
+    prove here == ordinary by { unfold distance(prices, query[..column], word[..depth]) 1 }
+  }
+}
+
 proof fn deleting_all(prices: Prices, query: [Char]) {
   claim every column in 0..query.size + 1 {
     distance(prices, query[..column], []) == column * prices.deletion
   }
 }
 
-// A letter that every cell rules out leads to a dead end.
-pub proof fn ruled_out_is_dead_end(
+// A row above the one for `prefix` has the true cost of a cell, as far as the limit.
+proof fn cell_is_right(
+  rows: [Row],
+  prices: Prices,
+  query: [Char],
+  prefix: [Char],
+  column: Int,
+  depth: Int,
+  limit: Int,
+) {
+  require prefix.size > 0, are_rows_for(rows, prices, query, prefix[..prefix.size - 1], limit)
+  require 0 <= column <= query.size, 0 <= depth < prefix.size
+  claim agree(rows[depth].cost(column), distance(prices, query[..column], prefix[..depth]), limit)
+
+  prove prefix[..prefix.size - 1][..depth] == prefix[..depth]
+}
+
+proof fn respelling_is_right(
+  one: Respelling,
+  rows: [Row],
+  prices: Prices,
+  query: [Char],
+  prefix: [Char],
+  column: Int,
+  depth: Int,
+  limit: Int,
+) {
+  require prefix.size > 0, are_rows_for(rows, prices, query, prefix[..prefix.size - 1], limit)
+  claim if applies(one, query, prefix, column, depth) {
+    agree(
+      rows[depth - one.meant.size].cost(column - one.typed.size) + one.price,
+      cost_by(one, prices, query, prefix, column, depth),
+      limit,
+    )
+  }
+
+  if applies(one, query, prefix, column, depth) {
+    cell_is_right(
+      rows,
+      prices,
+      query,
+      prefix,
+      column - one.typed.size,
+      depth - one.meant.size,
+      limit,
+    )
+  }
+}
+
+// Out of reach of the rows above, a cell is only within the limit if the one on its left is.
+proof fn only_deletions_are_left(
+  rows: [Row],
+  prices: Prices,
+  query: [Char],
+  prefix: [Char],
+  first: Int,
+  last: Int,
+  column: Int,
+  limit: Limit,
+) {
+  require prefix.size > 0, are_rows_for(rows, prices, query, prefix[..prefix.size - 1], limit)
+  require is_reach(rows, prices, first, last),
+    0 <= column <= query.size,
+    column < first or column > last
+  require column == 0 or distance(prices, query[..column - 1], prefix) > limit
+  claim distance(prices, query[..column], prefix) > limit
+
+  last_step(prices, query, prefix, column, prefix.size)
+  cell_is_right(rows, prices, query, prefix, column, prefix.size - 1, limit)
+  if column > 0 {
+    cell_is_right(rows, prices, query, prefix, column - 1, prefix.size - 1, limit)
+    prove every one in prices.respellings_ending(query[column - 1]) {
+      if applies(one, query, prefix, column, prefix.size) {
+        cost_by(one, prices, query, prefix, column, prefix.size) > limit
+      }
+    } by {
+      respelling_is_right(one, rows, prices, query, prefix, column, prefix.size, limit)
+      prove rows[prefix.size - one.meant.size].leads_within(first, last)
+    }
+  }
+}
+
+proof fn before_reach_is_too_far(
+  rows: [Row],
+  prices: Prices,
+  query: [Char],
+  prefix: [Char],
+  first: Int,
+  last: Int,
+  end: Int,
+  limit: Limit,
+) {
+  require prefix.size > 0, are_rows_for(rows, prices, query, prefix[..prefix.size - 1], limit)
+  require is_reach(rows, prices, first, last), -1 <= end < first, end <= query.size
+  decreases end + 1
+  claim every column in 0..end + 1 { distance(prices, query[..column], prefix) > limit }
+
+  if end >= 0 {
+    before_reach_is_too_far(rows, prices, query, prefix, first, last, end - 1, limit)
+    only_deletions_are_left(rows, prices, query, prefix, first, last, end, limit)
+  }
+}
+
+proof fn after_reach_is_too_far(
+  rows: [Row],
+  prices: Prices,
+  query: [Char],
+  prefix: [Char],
+  first: Int,
+  last: Int,
+  start: Int,
+  end: Int,
+  limit: Limit,
+) {
+  require prefix.size > 0, are_rows_for(rows, prices, query, prefix[..prefix.size - 1], limit)
+  require is_reach(rows, prices, first, last), last <= start <= end <= query.size
+  require distance(prices, query[..start], prefix) > limit
+  decreases end - start
+  claim every column in start..end + 1 { distance(prices, query[..column], prefix) > limit }
+
+  if end > start {
+    after_reach_is_too_far(rows, prices, query, prefix, first, last, start, end - 1, limit)
+    only_deletions_are_left(rows, prices, query, prefix, first, last, end, limit)
+  }
+}
+
+// No entry whose typed letters end at this column can put `letter` after `prefix`.
+spec fn is_closed_at(
+  column: Int,
   prices: Prices,
   query: [Char],
   prefix: [Char],
   letter: Char,
+  limit: Int,
+) -> Bool {
+  if 0 < column <= query.size {
+    every one in prices.respellings_ending(query[column - 1]) {
+      not can_write(one, column, prices, query, prefix, letter, limit)
+    }
+  }
+}
+
+proof fn under_way_is_in_reach(
+  one: Respelling,
+  column: Int,
+  done: Int,
+  rows: [Row],
+  prices: Prices,
+  query: [Char],
+  prefix: [Char],
+  first: Int,
+  last: Int,
+  limit: Limit,
+) {
+  require are_rows_for(rows, prices, query, prefix, limit), is_reach(rows, prices, first, last)
+  require is_under_way(one, column, done, prices, query, prefix, limit), done < one.meant.size
+  require not prices.respellings.is_empty()
+  claim first < column <= last
+
+  row = rows[prefix.size - done]
+  prove row.leads_within(first, last)
+  prove row.is_for(prices, query, prefix[..prefix.size - done], limit)
+  prove agree(
+    row.cost(column - one.typed.size),
+    distance(prices, query[..column - one.typed.size], prefix[..prefix.size - done]),
+    limit,
+  )
+}
+
+proof fn only_reach_respells(
+  rows: [Row],
+  prices: Prices,
+  query: [Char],
+  prefix: [Char],
+  letter: Char,
+  first: Int,
+  last: Int,
+  limit: Limit,
+) {
+  require are_rows_for(rows, prices, query, prefix, limit), is_reach(rows, prices, first, last)
+  require every column in first + 1..min(last, query.size) + 1 {
+    is_closed_at(column, prices, query, prefix, letter, limit)
+  }
+
+  claim not can_respell(prices, query, prefix, letter, limit)
+
+  prove every column in 1..query.size + 1 {
+    every one in prices.respellings_ending(query[column - 1]) {
+      every done in 0..one.meant.size {
+        if is_under_way(one, column, done, prices, query, prefix, limit) { first < column <= last }
+      }
+    }
+  } by {
+    under_way_is_in_reach(one, column, done, rows, prices, query, prefix, first, last, limit)
+  }
+
+  prove every column in 1..query.size + 1 {
+    is_closed_at(column, prices, query, prefix, letter, limit)
+  }
+}
+
+// An entry that ends with a word's last letter, within the limit, could put that letter there.
+proof fn ending_is_written(
+  one: Respelling,
+  prices: Prices,
+  query: [Char],
+  prefix: [Char],
+  letter: Char,
+  column: Int,
+  limit: Int,
+) {
+  require applies(one, query, prefix + [letter], column, prefix.size + 1),
+    not prefix.has('\0'),
+    letter != '\0'
+  require cost_by(one, prices, query, prefix + [letter], column, prefix.size + 1) <= limit
+  claim can_write(one, column, prices, query, prefix, letter, limit)
+
+  done = one.meant.size - 1
+  prove one.meant == prefix[prefix.size - done..] + [letter]
+  prove (prefix + [letter])[..prefix.size - done] == prefix[..prefix.size - done]
+  prove one.meant[done] == letter and is_under_way(one, column, done, prices, query, prefix, limit)
+}
+
+// A letter that every cell rules out, and that no longer entry can write, leads to a dead end.
+proof fn ruled_out_is_dead_end(
+  prices: Prices,
+  query: [Char],
+  prefix: [Char],
+  letter: Char,
+  end: Int,
   limit: Int,
 ) {
   require every column in 0..query.size + 1 {
@@ -22,7 +374,47 @@ pub proof fn ruled_out_is_dead_end(
     distance(prices, query[..column], prefix) + prices.of_typing(query[column], letter) > limit
   }
 
+  require not can_respell(prices, query, prefix, letter, limit),
+    not prefix.has('\0'),
+    letter != '\0'
+  require 0 <= end <= query.size
+  decreases end
+  claim every column in 0..end + 1 { distance(prices, query[..column], prefix + [letter]) > limit }
+
+  word = prefix + [letter]
+  prove word[..prefix.size] == prefix and word[..word.size] == word
+  last_step(prices, query, word, end, word.size)
+  if end > 0 {
+    ruled_out_is_dead_end(prices, query, prefix, letter, end - 1, limit)
+    prove every one in prices.respellings_ending(query[end - 1]) {
+      if applies(one, query, word, end, word.size) {
+        cost_by(one, prices, query, word, end, word.size) > limit
+      }
+    } by {
+      if cost_by(one, prices, query, word, end, word.size) <= limit {
+        ending_is_written(one, prices, query, prefix, letter, end, limit)
+      }
+    }
+  }
+
+  prove distance(prices, query[..end], word) > limit
+}
+
+proof fn ruled_out_by_row(
+  prices: Prices,
+  query: [Char],
+  prefix: [Char],
+  letter: Char,
+  row: Row,
+  limit: Int,
+) {
+  require row.is_for(prices, query, prefix, limit), not prefix.has('\0'), letter != '\0'
+  require every column in 0..query.size + 1 { row.rules_out(column, prices, query, letter, limit) }
+  require not can_respell(prices, query, prefix, letter, limit)
   claim is_dead_end(prices, query, prefix + [letter], limit)
+
+  ruled_out_is_dead_end(prices, query, prefix, letter, query.size, limit)
+  prove (prefix + [letter])[..prefix.size] == prefix
 }
 
 // A letter that some cell allows doesn't lead to a dead end.
@@ -36,15 +428,181 @@ proof fn allowed_is_no_dead_end(
 ) {
   require row.is_for(prices, query, prefix, limit), row.allows(prices, query, letter, limit)
   claim not is_dead_end(prices, query, prefix + [letter], limit)
+
+  word = prefix + [letter]
+  prove word[..prefix.size] == prefix and word[..word.size] == word
+  prove every column in 0..query.size + 1 {
+    if not row.rules_out(column, prices, query, letter, limit) {
+      distance(prices, query[..column], word) <= limit
+        or (column < query.size and distance(prices, query[..column + 1], word) <= limit)
+    }
+  } by {
+    last_step(prices, query, word, column, word.size)
+    if column < query.size { last_step(prices, query, word, column + 1, word.size) }
+  }
 }
 
-// A prefix that isn't a dead end begins a word that's within the limit: the one that ends as the
-// query does.
+// Nor does one that a longer entry can write.
+proof fn respelled_is_no_dead_end(
+  prices: Prices,
+  query: [Char],
+  prefix: [Char],
+  letter: Char,
+  limit: Int,
+) {
+  require can_respell(prices, query, prefix, letter, limit)
+  claim not is_dead_end(prices, query, prefix + [letter], limit)
+
+  prove (prefix + [letter])[..prefix.size] == prefix
+}
+
+// It costs nothing to end as the query does.
+proof fn same_ending_is_free(prices: Prices, query: [Char], stem: [Char], column: Int) {
+  require 0 <= column <= query.size
+  decreases query.size - column
+  claim distance(prices, query, stem + query[column..]) <= distance(prices, query[..column], stem)
+
+  if column < query.size {
+    longer = stem + [query[column]]
+    same_ending_is_free(prices, query, longer, column + 1)
+    last_step(prices, query, longer, column + 1, longer.size)
+    prove longer[..stem.size] == stem and longer[..longer.size] == longer
+    prove longer + query[column + 1..] == stem + query[column..]
+  }
+}
+
+// Some word that begins with `prefix` is within the limit. It has these letters next, and then ends
+// as the query does.
+pub spec fn can_match_by(
+  prices: Prices,
+  query: [Char],
+  prefix: [Char],
+  next: [Char],
+  limit: Int,
+) -> Bool {
+  not next.has('\0') and any column in 0..query.size + 1 {
+    distance(prices, query, prefix + next + query[column..]) <= limit
+  }
+}
+
+proof fn finishing_can_match(
+  one: Respelling,
+  column: Int,
+  done: Int,
+  prices: Prices,
+  query: [Char],
+  prefix: [Char],
+  limit: Int,
+) {
+  require is_under_way(one, column, done, prices, query, prefix, limit), done < one.meant.size
+  require prices.respellings_ending(query[column - 1]).has(one)
+  claim can_match_by(prices, query, prefix + [one.meant[done]], one.meant[done + 1..], limit)
+
+  stem = prefix + [one.meant[done]] + one.meant[done + 1..]
+  prove stem == prefix[..prefix.size - done] + one.meant
+  prove stem[..stem.size - one.meant.size] == prefix[..prefix.size - done]
+    and stem[..stem.size] == stem
+  prove applies(one, query, stem, column, stem.size)
+  last_step(prices, query, stem, column, stem.size)
+  prove distance(prices, query[..column], stem) <= limit
+  same_ending_is_free(prices, query, stem, column)
+}
+
+// A prefix that isn't a dead end begins a word that's within the limit: one that finishes any entry
+// that's under way, and then ends as the query does.
 pub proof fn no_dead_end_can_match(prices: Prices, query: [Char], prefix: [Char], limit: Int) {
   require not is_dead_end(prices, query, prefix, limit)
-  claim any column in 0..query.size + 1 {
-    distance(prices, query, prefix + query[column..]) <= limit
+  claim can_match_by(prices, query, prefix, [], limit) or any column in 1..query.size + 1 {
+    any one in prices.respellings_ending(query[column - 1]) {
+      any done in 0..one.meant.size {
+        can_match_by(prices, query, prefix, one.meant[done + 1..], limit)
+      }
+    }
   }
+
+  prove every column in 0..query.size + 1 {
+    if distance(prices, query[..column], prefix) <= limit {
+      can_match_by(prices, query, prefix, [], limit)
+    }
+  } by {
+    same_ending_is_free(prices, query, prefix, column)
+  }
+
+  if prefix.last() is some(letter) {
+    before = prefix[..prefix.size - 1]
+    prove before + [letter] == prefix
+    prove every column in 1..query.size + 1 {
+      every one in prices.respellings_ending(query[column - 1]) {
+        every done in 0..one.meant.size {
+          if one.meant[done] == letter
+              and is_under_way(one, column, done, prices, query, before, limit) {
+            can_match_by(prices, query, prefix, one.meant[done + 1..], limit)
+          }
+        }
+      }
+    } by {
+      finishing_can_match(one, column, done, prices, query, before, limit)
+    }
+  }
+}
+
+// An entry that's partway through a prefix wrote its last letter.
+proof fn under_way_wrote_last(
+  one: Respelling,
+  column: Int,
+  done: Int,
+  prices: Prices,
+  query: [Char],
+  prefix: [Char],
+  limit: Int,
+) {
+  require is_under_way(one, column, done, prices, query, prefix, limit), done > 0
+  claim can_write(
+    one,
+    column,
+    prices,
+    query,
+    prefix[..prefix.size - 1],
+    prefix[prefix.size - 1],
+    limit,
+  )
+
+  before = prefix[..prefix.size - 1]
+  prove before[..before.size - (done - 1)] == prefix[..prefix.size - done]
+  prove before[before.size - (done - 1)..] == prefix[prefix.size - done..][..done - 1]
+  prove prefix[prefix.size - 1] == prefix[prefix.size - done..][done - 1]
+  prove one.meant[done - 1] == prefix[prefix.size - 1]
+    and is_under_way(one, column, done - 1, prices, query, before, limit)
+}
+
+proof fn dead_end_stays_dead(
+  prices: Prices,
+  query: [Char],
+  prefix: [Char],
+  letter: Char,
+  limit: Int,
+) {
+  require is_dead_end(prices, query, prefix, limit), not prefix.has('\0'), letter != '\0'
+  claim is_dead_end(prices, query, prefix + [letter], limit)
+
+  prove every column in 0..query.size + 1 { distance(prices, query[..column], prefix) > limit }
+  prove every column in 1..query.size + 1 {
+    every one in prices.respellings_ending(query[column - 1]) {
+      every done in 0..one.meant.size {
+        not is_under_way(one, column, done, prices, query, prefix, limit)
+      }
+    }
+  } by {
+    if done > 0 and is_under_way(one, column, done, prices, query, prefix, limit) {
+      under_way_wrote_last(one, column, done, prices, query, prefix, limit)
+      prove can_respell(prices, query, prefix[..prefix.size - 1], prefix[prefix.size - 1], limit)
+    }
+  }
+
+  prove not can_respell(prices, query, prefix, letter, limit)
+
+  ruled_out_is_dead_end(prices, query, prefix, letter, query.size, limit)
+  prove (prefix + [letter])[..prefix.size] == prefix
 }
 
 // Every word that begins with a dead end is over the limit.
@@ -55,16 +613,23 @@ pub proof fn dead_end_is_too_far(
   depth: Int,
   limit: Int,
 ) {
-  require 0 <= depth <= word.size, is_dead_end(prices, query, word[..depth], limit)
+  require 0 <= depth <= word.size,
+    is_dead_end(prices, query, word[..depth], limit),
+    not word.has('\0')
   decreases word.size - depth
   claim distance(prices, query, word) > limit
 
-  if depth < word.size { dead_end_is_too_far(prices, query, word, depth + 1, limit) }
+  if depth < word.size {
+    dead_end_stays_dead(prices, query, word[..depth], word[depth], limit)
+    prove word[..depth] + [word[depth]] == word[..depth + 1]
+    dead_end_is_too_far(prices, query, word, depth + 1, limit)
+  }
 }
 
 pub proof fn only_the_query_is_free(prices: Prices, query: [Char], word: [Char]) {
   claim (distance(prices, query, word) == 0) == (query == word)
 
+  last_step(prices, query, word, query.size, word.size)
   if query.size > 0 and word.size > 0 {
     only_the_query_is_free(prices, query[..query.size - 1], word[..word.size - 1])
   }

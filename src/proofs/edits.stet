@@ -9,33 +9,6 @@ spec fn cell(prices: Prices, query: [Char], word: [Char], column: Int, depth: In
   }
 }
 
-// Restates `distance` by positions: no neighbor gives a cell a lower cost, and one gives it its
-// own.
-proof fn cell_is_least(prices: Prices, query: [Char], word: [Char], column: Int, depth: Int) {
-  require 0 <= column <= query.size, 0 <= depth <= word.size
-
-  spec here = cell(prices, query, word, column, depth)
-  spec by_inserting = cell(prices, query, word, column, depth - 1) + prices.insertion
-  spec by_deleting = cell(prices, query, word, column - 1, depth) + prices.deletion
-  spec by_typing = if column > 0 and depth > 0 {
-    cell(prices, query, word, column - 1, depth - 1)
-      + prices.of_typing(query[column - 1], word[depth - 1])
-  } else {
-    0
-  }
-
-  claim here
-    == if column == 0 and depth == 0 {
-      0
-    } else if column == 0 {
-      by_inserting
-    } else if depth == 0 {
-      by_deleting
-    } else {
-      min(by_typing, min(by_inserting, by_deleting))
-    }
-}
-
 // The rows have the true costs of a cell and its neighbors, as far as the limit.
 proof fn neighbors_are_right(
   prices: Prices,
@@ -56,6 +29,27 @@ proof fn neighbors_are_right(
   claim if column > 0 and depth > 0 {
     agree(rows[depth - 1].cost(column - 1), cell(prices, query, word, column - 1, depth - 1), limit)
   }
+}
+
+// The rows tell whether a longer entry is the last step of a cheapest way to a cell.
+proof fn respelling_explains(
+  one: Respelling,
+  prices: Prices,
+  query: [Char],
+  word: [Char],
+  rows: [Row],
+  column: Int,
+  depth: Int,
+  limit: Int,
+) {
+  require 0 <= column <= query.size,
+    0 <= depth <= word.size,
+    are_rows_for(rows, prices, query, word, limit)
+  require distance(prices, query[..column], word[..depth]) <= limit
+  claim explains(one, prices, query, word, column, depth)
+    == (applies(one, query, word, column, depth)
+      and rows[depth].cost(column)
+        == rows[depth - one.meant.size].cost(column - one.typed.size) + one.price)
 }
 
 // A step back puts one edit in front of the later ones.
@@ -90,8 +84,10 @@ proof fn rest_is_no_cheaper(
   if edits.size > 0 and edits[0].at == column {
     first = edits[0]
     word_end = depth + first.written().size
+    cost_table.last_step(prices, query, word, first.end(), word_end)
     rest_is_no_cheaper(prices, edits[1..], query, first.end(), word, word_end)
   } else if column < query.size {
+    cost_table.last_step(prices, query, word, column + 1, depth + 1)
     rest_is_no_cheaper(prices, edits, query, column + 1, word, depth + 1)
   }
 }
