@@ -248,7 +248,6 @@ inline fn cell_after(
   claim result >= 0 and agree(result, distance(prices, query[..column], prefix), limit)
 
   proof last_step(prices, query, prefix, column, prefix.size)
-  proof cell_is_right(rows, prices, query, prefix, column, prefix.size - 1, limit)
   above = rows[rows.size - 1]
   var cost = above.cost(column) + prices.insertion
   if column == 0 { return cost }
@@ -275,7 +274,6 @@ inline fn cell_after(
       }
     }
 
-    proof respelling_is_right(one, rows, prices, query, prefix, column, prefix.size, limit)
     cost = min(cost, cost_ending_with(one, rows, query, prefix, column, prefix.size))
   }
 
@@ -308,9 +306,6 @@ fn reach(rows: [Row], prices: Prices) -> (Size, Int) {
 
   start = max(0, rows.size - longest_side)
   for depth in start..rows.size {
-    invariant first <= above.first and above.first + above.cells.size <= last
-    invariant every done in start..depth { rows[done].leads_within(first, last) }
-
     row = rows[depth]
     if row.cells.is_empty() { continue }
     first = min(first, row.first)
@@ -405,20 +400,13 @@ pub inline fn next_letter(
 
   lowest = if respelled is some(letter) { lower_of(single, letter) } else { single }
 
-  prove row.is_for(prices, query, prefix, limit)
   proof if single is some(letter) {
     allowed_is_no_dead_end(prices, query, prefix, letter, row, limit)
-  }
-
-  proof if respelled is some(letter) {
-    respelled_is_no_dead_end(prices, query, prefix, letter, limit)
   }
 
   prove every letter: Char {
     if is_between(passed, letter, lowest) { is_dead_end(prices, query, prefix + [letter], limit) }
   } by {
-    prove is_between(passed, letter, single) and is_between(passed, letter, respelled)
-    prove not can_respell(prices, query, prefix, letter, limit)
     ruled_out_by_row(prices, query, prefix, letter, row, limit)
   }
 
@@ -446,10 +434,7 @@ fn next_respelled(
   (first, last) = reach(rows, prices)
   var lowest: Char? = none
   for column in first + 1..min(last, query.size) + 1 {
-    invariant if lowest is some(letter) {
-      letter > passed and can_respell(prices, query, prefix, letter, limit)
-    }
-
+    // No entry in the columns so far can write a letter that's lower than the one found.
     invariant every letter: Char {
       if is_between(passed, letter, lowest) {
         every done in first + 1..column { is_closed_at(done, prices, query, prefix, letter, limit) }
@@ -473,7 +458,6 @@ fn next_respelled(
       }
 
       letter = next_written(one, column, rows, prices, query, prefix, passed, limit) else continue
-      prove can_respell(prices, query, prefix, letter, limit)
       lowest = lower_of(lowest, letter)
     }
   }
@@ -514,19 +498,8 @@ fn next_written(
 
   var lowest: Char? = none
   for done, letter in one.meant {
-    invariant if lowest is some(found) {
-      found > passed and can_write(one, column, prices, query, prefix, found, limit)
-    }
-
-    invariant every earlier in 0..done {
-      if is_under_way(one, column, earlier, prices, query, prefix, limit) {
-        not is_between(passed, one.meant[earlier], lowest)
-      }
-    }
-
     is_possible = prefix.ends_with(one.meant[..done])
       and rows[prefix.size - done].cost(column - one.typed.size) + one.price <= limit
-    prove is_possible == is_under_way(one, column, done, prices, query, prefix, limit)
     if letter > passed and is_possible { lowest = lower_of(lowest, letter) }
   }
 

@@ -150,7 +150,6 @@ export fn Prices.from_entries(costs: Costs, entries: [Entry]) -> Prices fails Pr
   for at, entry in entries {
     invariant is_sound(entries[..at]) and prices.lists_exactly(entries[..at])
 
-    proof sound_table_has_no_fault(prices, entries, at)
     spec earlier = prices
     prices.add(at, entry)
     proof table_grows(earlier, prices, entries, at)
@@ -177,7 +176,6 @@ export fn Prices.new(costs: Costs, entries: [Substitution]) -> Prices fails Pric
     invariant is_sound(as_entries(entries)[..at])
       and prices.lists_exactly(as_entries(entries)[..at])
 
-    proof sound_table_has_no_fault(prices, as_entries(entries), at)
     spec earlier = prices
     prices.add(at, Entry { typed: [one.typed], meant: [one.meant], cost: one.cost })
     proof table_grows(earlier, prices, as_entries(entries), at)

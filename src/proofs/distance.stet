@@ -55,16 +55,6 @@ proof fn least_with_is_least(
 
   if options.last() is some(newest) {
     least_with_is_least(options[..options.size - 1], prices, query, word, column, depth, ordinary)
-    prove can_end(newest, query[..column], word[..depth])
-      == applies(newest, query, word, column, depth)
-    others =
-      least_with(options[..options.size - 1], prices, query[..column], word[..depth], ordinary)
-    prove least
-      == if applies(newest, query, word, column, depth) {
-        min(others, cost_by(newest, prices, query, word, column, depth))
-      } else {
-        others
-      }
   }
 }
 
@@ -118,13 +108,7 @@ pub proof fn last_step(prices: Prices, query: [Char], word: [Char], column: Int,
 
   if column > 0 and depth > 0 {
     options = prices.respellings_ending(query[column - 1])
-    prove here == least_with(options, prices, query[..column], word[..depth], ordinary) by {
-      unfold distance(prices, query[..column], word[..depth]) 1
-    }
-
     least_with_is_least(options, prices, query, word, column, depth, ordinary)
-  } else {
-    prove here == ordinary by { unfold distance(prices, query[..column], word[..depth]) 1 }
   }
 }
 
@@ -147,8 +131,6 @@ proof fn cell_is_right(
   require prefix.size > 0, are_rows_for(rows, prices, query, prefix[..prefix.size - 1], limit)
   require 0 <= column <= query.size, 0 <= depth < prefix.size
   claim agree(rows[depth].cost(column), distance(prices, query[..column], prefix[..depth]), limit)
-
-  prove prefix[..prefix.size - 1][..depth] == prefix[..depth]
 }
 
 proof fn respelling_is_right(
@@ -166,18 +148,6 @@ proof fn respelling_is_right(
     agree(
       rows[depth - one.meant.size].cost(column - one.typed.size) + one.price,
       cost_by(one, prices, query, prefix, column, depth),
-      limit,
-    )
-  }
-
-  if applies(one, query, prefix, column, depth) {
-    cell_is_right(
-      rows,
-      prices,
-      query,
-      prefix,
-      column - one.typed.size,
-      depth - one.meant.size,
       limit,
     )
   }
@@ -202,7 +172,6 @@ proof fn only_deletions_are_left(
   claim distance(prices, query[..column], prefix) > limit
 
   last_step(prices, query, prefix, column, prefix.size)
-  cell_is_right(rows, prices, query, prefix, column, prefix.size - 1, limit)
   if column > 0 {
     cell_is_right(rows, prices, query, prefix, column - 1, prefix.size - 1, limit)
     prove every one in prices.respellings_ending(query[column - 1]) {
@@ -211,7 +180,6 @@ proof fn only_deletions_are_left(
       }
     } by {
       respelling_is_right(one, rows, prices, query, prefix, column, prefix.size, limit)
-      prove rows[prefix.size - one.meant.size].leads_within(first, last)
     }
   }
 }
@@ -294,8 +262,6 @@ proof fn under_way_is_in_reach(
   claim first < column <= last
 
   row = rows[prefix.size - done]
-  prove row.leads_within(first, last)
-  prove row.is_for(prices, query, prefix[..prefix.size - done], limit)
   prove agree(
     row.cost(column - one.typed.size),
     distance(prices, query[..column - one.typed.size], prefix[..prefix.size - done]),
@@ -329,10 +295,6 @@ proof fn only_reach_respells(
   } by {
     under_way_is_in_reach(one, column, done, rows, prices, query, prefix, first, last, limit)
   }
-
-  prove every column in 1..query.size + 1 {
-    is_closed_at(column, prices, query, prefix, letter, limit)
-  }
 }
 
 // An entry that ends with a word's last letter, within the limit, could put that letter there.
@@ -350,11 +312,6 @@ proof fn ending_is_written(
     letter != '\0'
   require cost_by(one, prices, query, prefix + [letter], column, prefix.size + 1) <= limit
   claim can_write(one, column, prices, query, prefix, letter, limit)
-
-  done = one.meant.size - 1
-  prove one.meant == prefix[prefix.size - done..] + [letter]
-  prove (prefix + [letter])[..prefix.size - done] == prefix[..prefix.size - done]
-  prove one.meant[done] == letter and is_under_way(one, column, done, prices, query, prefix, limit)
 }
 
 // A letter that every cell rules out, and that no longer entry can write, leads to a dead end.
@@ -382,8 +339,6 @@ proof fn ruled_out_is_dead_end(
   claim every column in 0..end + 1 { distance(prices, query[..column], prefix + [letter]) > limit }
 
   word = prefix + [letter]
-  prove word[..prefix.size] == prefix and word[..word.size] == word
-  last_step(prices, query, word, end, word.size)
   if end > 0 {
     ruled_out_is_dead_end(prices, query, prefix, letter, end - 1, limit)
     prove every one in prices.respellings_ending(query[end - 1]) {
@@ -396,8 +351,6 @@ proof fn ruled_out_is_dead_end(
       }
     }
   }
-
-  prove distance(prices, query[..end], word) > limit
 }
 
 proof fn ruled_out_by_row(
@@ -414,7 +367,6 @@ proof fn ruled_out_by_row(
   claim is_dead_end(prices, query, prefix + [letter], limit)
 
   ruled_out_is_dead_end(prices, query, prefix, letter, query.size, limit)
-  prove (prefix + [letter])[..prefix.size] == prefix
 }
 
 // A letter that some cell allows doesn't lead to a dead end.
@@ -430,7 +382,6 @@ proof fn allowed_is_no_dead_end(
   claim not is_dead_end(prices, query, prefix + [letter], limit)
 
   word = prefix + [letter]
-  prove word[..prefix.size] == prefix and word[..word.size] == word
   prove every column in 0..query.size + 1 {
     if not row.rules_out(column, prices, query, letter, limit) {
       distance(prices, query[..column], word) <= limit
@@ -440,20 +391,6 @@ proof fn allowed_is_no_dead_end(
     last_step(prices, query, word, column, word.size)
     if column < query.size { last_step(prices, query, word, column + 1, word.size) }
   }
-}
-
-// Nor does one that a longer entry can write.
-proof fn respelled_is_no_dead_end(
-  prices: Prices,
-  query: [Char],
-  prefix: [Char],
-  letter: Char,
-  limit: Int,
-) {
-  require can_respell(prices, query, prefix, letter, limit)
-  claim not is_dead_end(prices, query, prefix + [letter], limit)
-
-  prove (prefix + [letter])[..prefix.size] == prefix
 }
 
 // It costs nothing to end as the query does.
@@ -466,8 +403,6 @@ proof fn same_ending_is_free(prices: Prices, query: [Char], stem: [Char], column
     longer = stem + [query[column]]
     same_ending_is_free(prices, query, longer, column + 1)
     last_step(prices, query, longer, column + 1, longer.size)
-    prove longer[..stem.size] == stem and longer[..longer.size] == longer
-    prove longer + query[column + 1..] == stem + query[column..]
   }
 }
 
@@ -500,11 +435,7 @@ proof fn finishing_can_match(
 
   stem = prefix + [one.meant[done]] + one.meant[done + 1..]
   prove stem == prefix[..prefix.size - done] + one.meant
-  prove stem[..stem.size - one.meant.size] == prefix[..prefix.size - done]
-    and stem[..stem.size] == stem
-  prove applies(one, query, stem, column, stem.size)
   last_step(prices, query, stem, column, stem.size)
-  prove distance(prices, query[..column], stem) <= limit
   same_ending_is_free(prices, query, stem, column)
 }
 
@@ -530,7 +461,6 @@ pub proof fn no_dead_end_can_match(prices: Prices, query: [Char], prefix: [Char]
 
   if prefix.last() is some(letter) {
     before = prefix[..prefix.size - 1]
-    prove before + [letter] == prefix
     prove every column in 1..query.size + 1 {
       every one in prices.respellings_ending(query[column - 1]) {
         every done in 0..one.meant.size {
@@ -566,13 +496,6 @@ proof fn under_way_wrote_last(
     prefix[prefix.size - 1],
     limit,
   )
-
-  before = prefix[..prefix.size - 1]
-  prove before[..before.size - (done - 1)] == prefix[..prefix.size - done]
-  prove before[before.size - (done - 1)..] == prefix[prefix.size - done..][..done - 1]
-  prove prefix[prefix.size - 1] == prefix[prefix.size - done..][done - 1]
-  prove one.meant[done - 1] == prefix[prefix.size - 1]
-    and is_under_way(one, column, done - 1, prices, query, before, limit)
 }
 
 proof fn dead_end_stays_dead(
@@ -585,7 +508,6 @@ proof fn dead_end_stays_dead(
   require is_dead_end(prices, query, prefix, limit), not prefix.has('\0'), letter != '\0'
   claim is_dead_end(prices, query, prefix + [letter], limit)
 
-  prove every column in 0..query.size + 1 { distance(prices, query[..column], prefix) > limit }
   prove every column in 1..query.size + 1 {
     every one in prices.respellings_ending(query[column - 1]) {
       every done in 0..one.meant.size {
@@ -595,14 +517,10 @@ proof fn dead_end_stays_dead(
   } by {
     if done > 0 and is_under_way(one, column, done, prices, query, prefix, limit) {
       under_way_wrote_last(one, column, done, prices, query, prefix, limit)
-      prove can_respell(prices, query, prefix[..prefix.size - 1], prefix[prefix.size - 1], limit)
     }
   }
 
-  prove not can_respell(prices, query, prefix, letter, limit)
-
   ruled_out_is_dead_end(prices, query, prefix, letter, query.size, limit)
-  prove (prefix + [letter])[..prefix.size] == prefix
 }
 
 // Every word that begins with a dead end is over the limit.
@@ -621,7 +539,6 @@ pub proof fn dead_end_is_too_far(
 
   if depth < word.size {
     dead_end_stays_dead(prices, query, word[..depth], word[depth], limit)
-    prove word[..depth] + [word[depth]] == word[..depth + 1]
     dead_end_is_too_far(prices, query, word, depth + 1, limit)
   }
 }

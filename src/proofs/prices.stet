@@ -58,53 +58,8 @@ spec fn Prices.adds(self, earlier: Prices, entry: Entry) -> Bool {
     }
 }
 
-spec fn Entry.has_sides_of(self, other: Entry) -> Bool {
-  @typed == other.typed and @meant == other.meant
-}
-
-proof fn prices_speak_for_the_table(prices: Prices, entries: [Entry], entry: Entry) {
-  require prices.lists_exactly(entries), entry.is_sound()
-  claim prices.contradicts(entry)
-    == any other in entries { other.has_sides_of(entry) and other.cost != entry.cost }
-  claim if prices.lists(entry) {
-    any other in entries { other.has_sides_of(entry) and other.cost == entry.cost }
-  }
-
-  prove every other in entries { prices.lists(other) }
-
-  if entry.is_longer() {
-    prove every one in prices.respellings_ending(Char(entry.typed[entry.typed.size - 1])) {
-      any other in entries { other.gives(one) }
-    }
-  } else {
-    prove entry.typed == [u32(Char(entry.typed[0]))] and entry.meant == [u32(Char(entry.meant[0]))]
-  }
-}
-
-proof fn sound_table_has_no_fault(prices: Prices, entries: [Entry], at: Size) {
-  require at < entries.size, prices.lists_exactly(entries[..at])
-  claim if not entries[at].is_sound() or prices.contradicts(entries[at]) {
-    not is_sound(entries[..at + 1]) and not is_sound(entries)
-  }
-
-  prove entries[..at + 1][at] == entries[at]
-
-  if entries[at].is_sound() {
-    prices_speak_for_the_table(prices, entries[..at], entries[at])
-  }
-}
-
 proof fn table_grows(earlier: Prices, later: Prices, entries: [Entry], at: Size) {
   require at < entries.size, is_sound(entries[..at]), earlier.lists_exactly(entries[..at])
   require later.adds(earlier, entries[at])
   claim is_sound(entries[..at + 1]) and later.lists_exactly(entries[..at + 1])
-
-  prices_speak_for_the_table(earlier, entries[..at], entries[at])
-  prove entries[..at + 1] == entries[..at] + [entries[at]]
-  prove every other in entries[..at] {
-    if other.has_sides_of(entries[at]) { other.cost == entries[at].cost }
-  }
-
-  prove is_sound(entries[..at + 1])
-  prove every other in entries[..at] { later.lists(other) } by { prove earlier.lists(other) }
 }

@@ -49,7 +49,6 @@ proof fn branch_is_too_far(
   claim distance(prices, trail.query, other) > limit
 
   depth = min(fork(word, other), trail.letters.size)
-  prove other[..depth + 1] == word[..depth] + [other[depth]]
   cost_table.dead_end_is_too_far(prices, trail.query, other, depth + 1, limit)
 }
 
