@@ -1,5 +1,5 @@
 # nearword
-A library for C programs that finds near spellings in a sorted word index. The index stays yours, and only has to answer one question: what's the first word at or after this key? nearword leaps over the prefixes that can't match, and returns the closest words with the edits behind each. A teacher's table makes chosen substitutions cheap, so a pupil with no Ө key can type овол and find өвөл.
+A library for C programs that finds near spellings in a sorted word index. The index stays yours, and only has to answer one question: what's the first word at or after this key? nearword leaps over the prefixes that can't match, and returns the closest words with the edits behind each. A teacher's table makes chosen substitutions cheap, so a pupil with no Ө key can type овол and find өвөл, and one with a Latin keyboard can type tsetseg and find цэцэг.
 
 ## Try it
 This builds the library, and a small catalog program that calls it. The first release takes a few minutes, since it proves the claims.
@@ -16,6 +16,26 @@ out/catalog hosts/c/words.txt hosts/c/keyboard.txt уул
     letter 2: у -> ү, from the table (2)
   уур (10)
     letter 3: л -> р (10)
+```
+
+Each line of a table has what's typed, what's meant and a cost, as in `kh х 1`. Either side may have up to four letters. hosts/c/latin.txt is a table for Latin keyboards, with a spelling for each of the 35 Mongolian letters.
+```sh
+out/catalog hosts/c/words.txt hosts/c/latin.txt tsetseg oglo
+```
+```text
+tsetseg
+  цэцэг (5)
+    letter 1: ts -> ц, from the table (1)
+    letter 3: e -> э, from the table (1)
+    letter 4: ts -> ц, from the table (1)
+    letter 6: e -> э, from the table (1)
+    letter 7: g -> г, from the table (1)
+oglo
+  өглөө (7)
+    letter 1: o -> ө, from the table (2)
+    letter 2: g -> г, from the table (1)
+    letter 3: l -> л, from the table (1)
+    letter 4: o -> өө, from the table (3)
 ```
 
 ## Call it
@@ -59,6 +79,17 @@ int main(void) {
   return 0;
 }
 ```
+For entries of several letters, make the prices with `nearword_Prices_from_entries` instead. Each side is one to four code points, and one table may mix all sizes.
+```c
+nearword_Entry table[] = {
+  {.typed = {U"kh", 2}, .meant = {U"х", 1}, .cost = 1},
+  {.typed = {U"о", 1}, .meant = {U"өө", 2}, .cost = 3},
+  {.typed = {U"о", 1}, .meant = {U"ө", 1}, .cost = 2},
+};
+nearword_PricesOrPricesError prices = nearword_Prices_from_entries(&costs, (nearword_EntrySlice){table, 3});
+```
+An entry of one letter for one takes the place of the ordinary replacement, and its edit's kind is `substituted`. A longer one is just one more way to a word. Its edit's kind is `respelled`, and it has all the letters of both sides, which are freed with the suggestions.
+
 - **Sort the index by its UTF-8 bytes,** as `strcmp` does, and not in dictionary order. An answer that's before its key stops the search with `out_of_order`. An index that silently skips words, as a binary search of an unsorted list does, looks just like one that lacks them. So the wrong order can lose even an exact match, with no error.
 - **A letter is a Unicode code point,** compared as it is. Put words and queries in the same form, such as lower-case NFC.
 - **Bad text is an error, and not a crash.** That's a query, or a word that the search reaches, which isn't UTF-8 or has a zero byte. If your index can't be read, answer `unreadable`.
@@ -73,14 +104,24 @@ int main(void) {
 | one ordinary edit | 750 | 0.7 ms |
 | two | 25,000 | 15 ms |
 
-A very high one can visit every word, and then takes time in proportion to the query's length too: about 50 s for 1,000 letters. It also takes about 8 bytes for each pair of a letter in the query and a letter in a word. So with a very high one, limit the query's length.
+With hosts/c/latin.txt, on the same words typed in Latin letters:
+
+| `max_cost` | Seeks | Time | The word is in the top five |
+|-:|-:|-:|-:|
+| 9 | 47 | 0.07 ms | 187 of 300 |
+| 14 | 2,400 | 3 ms | 298 of 300 |
+| 24 | 54,000 | 85 ms | 300 of 300 |
+
+Every Latin letter is an edit, at a cost of 1 or 2, so `max_cost` has to leave room for the whole word. The extra seeks come from typed letters with several meanings, such as i and u. Each seek also takes longer as more of the longer entries end with the same typed letter, which only shows in a table of thousands.
+
+A very high `max_cost` can visit every word, and then takes time in proportion to the query's length too: about 50 s for 1,000 letters, or two minutes with the Latin table. It also takes about 8 bytes for each pair of a letter in the query and a letter in a word. The library puts no limit on a query's length, so with a very high one, you may want your own.
 
 ## What's proved
-These hold for any query, prices and limits. They speak of the keys that `seek` is given and the bytes that it answers with, in `strcmp`'s order, which is proved to be that of the letters too.
+These hold for any query, prices and limits, with longer entries or without. They speak of the keys that `seek` is given and the bytes that it answers with, in `strcmp`'s order, which is proved to be that of the letters too.
 - **The suggestions are those that checking every word would give,** if the index answers truly. They come from the index, cheapest first, with ties in the index's order and no repeats. A word is left out only if it costs too much, or the list is full of words that rank ahead of it.
 - **An exact match comes first,** if the index has it and at least one suggestion was asked for.
-- **The edits turn the query into the word** and add up to its cost, and no other edits do it for less. Each is of one whole code point.
-- **The prices are the ones that were given.** They're refused exactly when an edit is free, an entry has a number that isn't a letter, a letter is substituted for itself, or two entries disagree. An error that names an entry names the first bad one.
+- **The edits turn the query into the word** and add up to its cost, and no other edits do it for less. Each is of whole code points, and each from the table is an entry that was given, at its cost.
+- **The prices are the ones that were given.** They're refused exactly when an edit is free, a side is empty or has more than four letters, an entry has a number that isn't a letter, its two sides are the same, or two entries disagree. An error that names an entry names the first bad one, and a fault that it has.
 - **An answer that's out of order, unreadable or not text fails the search,** and so does a query that isn't text. Nothing else does. The error says truly what was wrong, and nothing is sought after it.
 - **A search of a list of words ends.** With any index, it seeks at most once for each word, and once more.
 - **It seeks no prefix that can't match.** The first key is empty. Each later one begins some possible word that's cheap enough to get into the list at that moment. No key has a zero byte.
@@ -92,9 +133,10 @@ These hold for any query, prices and limits. They speak of the keys that `seek` 
 - They assume that `seek` returns, and doesn't start another search. They don't cover running out of memory or stack, or say how long a search takes.
 
 ## What's only tested
-- What C sees: each edit's kind, position, letters and cost, in letters of one to four bytes, and the errors.
+- What C sees: each edit's kind, position, letters and cost, in letters of one to four bytes, and the errors. Also which fault is named, if an entry has several.
+- That a caller from before there were longer entries still builds, and gets the same answers.
 - The catalog program, searches in several threads, a search inside `seek`, and a comparison with checking each of 900,000 words.
-- How many seeks a search of that index takes.
+- How many seeks a search of that index takes, and that the Latin table finds its words.
 
 test/hosts.sh runs those. After a change to a claim, also run slow/release.sh, since a release can refuse what `stet prove` accepts.
 
@@ -109,4 +151,4 @@ test/hosts.sh runs those. After a change to a claim, also run slow/release.sh, s
 | src/distance.stet, src/trail.stet | A word's cost, a row at a time, and where to leap next |
 | src/shortlist.stet, src/edits.stet | The closest few words, and the edits behind them |
 | src/model.tests | The slow, plain search that the tests compare with |
-| hosts/c/ | The catalog program, and the tests in C |
+| hosts/c/ | The catalog program, its sample words and tables, and the tests in C |

@@ -64,6 +64,14 @@ test "a bad longer entry is refused, with its fault and its position" {
   expect after_kh_comes("kh", "х", 2) fails :conflict(1)
 }
 
+test "an entry with several faults is refused for the first" {
+  expect after_kh_comes("", "shchh", 0) fails :empty_side(1)
+  expect after_kh([0xd800; 5], [0xd800; 5], 0) fails :long_side(1)
+  expect after_kh([0xd800; 2], [0xd800; 2], 0) fails :not_a_letter(1)
+  expect after_kh_comes("kh", "kh", 0) fails :free_substitution(1)
+  expect after_kh_comes("kh", "х", 0) fails :free_substitution(1)
+}
+
 test "a number that isn't a letter is refused anywhere in a side" {
   var bad = numbers("shch")
   bad[each(0..4)] = each(0xd800, 0xdfff, 0x11_0000, u32.max_value())
