@@ -1,13 +1,13 @@
 # Notes
 
 ## Open questions
-None.
+- Should an exact match still come first when a free entry ties with it? With `ө о 0`, the query хөл finds both хол and хөл at 0, and хол is earlier in the index. The ticket on free entries puts words that cost the same in the index's order, and SPEC.md and rule 2 put an exact match first. I kept rule 2, so хөл comes first, and is the one that's kept if there's room for only one. Every other tie is in the index's order.
 
 ## Rules that must always hold
-1. With any table, I get exactly the suggestions that checking every word would give. A leap never passes a word that I should have seen, even one that only a longer entry brings within my limit.
-2. If what I typed is in the index, it comes first.
-3. A word costs the least that any edits from my query to it cost, at the teacher's prices, longer entries included.
-4. The edits that I'm shown turn my query into the word, and add up to its cost.
+1. With any table, I get exactly the suggestions that checking every word would give, each at its least cost. A leap never passes a word that I should have seen, even one that only a longer or a free entry brings within my limit.
+2. If what I typed is in the index, it comes first, even if free entries make an earlier word cost 0 too.
+3. A word costs the least that any edits from my query to it cost, at the teacher's prices, longer and free entries included.
+4. The edits that I'm shown, free ones included, turn my query into the word, and add up to its cost.
 5. An edit is of whole letters, however many bytes they take, and each from the table is one that the teacher listed.
 6. If the index answers out of order, I get an error, and no suggestions.
 7. My search ends, and never aborts the catalog over what I typed, what the teacher listed or what the index answered, unless memory runs out.
@@ -21,12 +21,14 @@ None.
 - Each side of an entry has one to four letters. A *longer* entry has more than one on either side, and a table may mix both kinds.
 - An entry applies wherever the query has all its typed letters side by side, and the word has all its meant letters side by side. It's one edit, at the entry's cost.
 - A longer entry's edit has all its typed letters, all its meant letters, and the position in the query of its first typed letter.
-- A table is refused if an entry has an empty side, a side of more than four letters, something that isn't a letter, a cost of 0, two sides that are the same, or the sides of an earlier entry at another cost. The error names the first bad entry, and the first of those faults that it has.
+- A table is refused if an entry has an empty side, a side of more than four letters, something that isn't a letter, two sides that are the same, or the sides of an earlier entry at another cost, even if one of the two is 0. The error names the first bad entry, and the first of those faults that it has.
 - An entry may be repeated at the same cost, and one typed side may have several meanings.
 - U+0000 counts as a letter in an entry. No query or word has it, so that entry never applies.
-- Words that cost the same come in the index's order, and the earlier ones are kept if there isn't room for all.
+- Apart from an exact match, words that cost the same come in the index's order, and the earlier ones are kept if there isn't room for all.
 - Two letters in each other's place are two edits. No letter of the query or the word is in two edits, so entries don't overlap or chain, and a slip inside one spoils it.
-- No edit is free, since another word could then tie with an exact match.
+- An entry of any size may cost 0. It works like any other, and is shown as an edit from the table, at a cost of 0. An ordinary insertion, deletion or replacement that costs 0 is refused.
+- A highest cost of 0 finds the query itself, and the words that free entries alone lead to.
+- An exact match is shown with no edits, even if free entries also lead to it.
 - An entry of one letter for one takes the place of the ordinary replacement, even if it's dearer. A longer entry is just one more way, so cheaper edits win over it, and the longest gets no preference.
 - An empty query is searched like any other, and finds the short words.
 - Every search for valid text starts by seeking the empty key, even if no suggestions were asked for.
