@@ -37,9 +37,11 @@ pub spec fn Suggestion.is_true(self, prices: Prices, query: [u8]) -> Bool {
     and total(@edits) == @cost
 }
 
-// Whether this ranks ahead of a word: it's cheaper, or it ties and comes earlier in the index.
-pub spec fn Suggestion.beats(self, word: Str, cost: Int) -> Bool {
-  @cost < cost or (@cost == cost and @word.bytes.less(word))
+// Whether this ranks ahead of a word: it's cheaper, or it wins the tie. A tie goes to the query,
+// and otherwise to the earlier in the index.
+pub spec fn Suggestion.beats(self, query: [u8], word: Str, cost: Int) -> Bool {
+  @cost < cost
+    or (@cost == cost and word.bytes != query and (@word.bytes == query or @word.bytes.less(word)))
 }
 
 // The suggestions are true, within the limits, and in order with no repeats.
@@ -52,20 +54,26 @@ pub spec fn is_ranking(
   suggestions.size <= limits.max_suggestions and every rank, one in suggestions {
     one.is_true(prices, query)
       and one.cost <= limits.max_cost
-      and every earlier in 0..rank { suggestions[earlier].beats(one.word, one.cost) }
+      and every earlier in 0..rank { suggestions[earlier].beats(query, one.word, one.cost) }
   }
 }
 
 // A word is suggested, or costs too much, or the list is full of words that rank ahead of it.
-pub spec fn accounts_for(suggestions: [Suggestion], limits: Limits, word: Str, cost: Int) -> Bool {
+pub spec fn accounts_for(
+  suggestions: [Suggestion],
+  query: [u8],
+  limits: Limits,
+  word: Str,
+  cost: Int,
+) -> Bool {
   (any one in suggestions { one.word == word })
     or cost > limits.max_cost
     or (suggestions.size == limits.max_suggestions
-      and every one in suggestions { one.beats(word, cost) })
+      and every one in suggestions { one.beats(query, word, cost) })
 }
 
-// Returns the index's closest words to `query`, cheapest first, and in the index's order if they
-// tie. Only the query itself costs 0, so it comes first if the index has it.
+// Returns the index's closest words to `query`, cheapest first. The query itself comes first if the
+// index has it, and other words that tie come in the index's order.
 //
 // `seek` has to answer with the index's first word that's at or after the key it's given, in the
 // order of their UTF-8 bytes. The key has no zero byte in it or after it, and needn't be a word.
@@ -93,7 +101,7 @@ export fn search(
 
   claim every word: Text {
     if succeeds and index_may_have(word) {
-      accounts_for(result, limits, word, cost_of(prices, query, word))
+      accounts_for(result, query, limits, word, cost_of(prices, query, word))
     }
   }
 
@@ -118,7 +126,8 @@ export fn search(
 
   claim every word: Text {
     if succeeds and index.never_skips(seek, word) {
-      index_may_have(word) and accounts_for(result, limits, word, cost_of(prices, query, word))
+      index_may_have(word)
+        and accounts_for(result, query, limits, word, cost_of(prices, query, word))
     }
   }
 
@@ -130,7 +139,7 @@ export fn search(
     edits: edits_between(prices, typed, found.word, found.cost),
   })
 
-  proof order_carries_over(matches, suggestions)
+  proof order_carries_over(matches, suggestions, query)
   proof fairness_carries_over(matches, suggestions, prices, query, limits)
   proof exact_match_is_first(suggestions, prices, query, limits)
   suggestions

@@ -21,7 +21,7 @@ pub fn search_list(prices: Prices, query: [u8], limits: Limits, words: [Text]) -
 
   claim if succeeds {
     every word in words {
-      accounts_for(result, limits, word, cost_of(prices, query, word))
+      accounts_for(result, query, limits, word, cost_of(prices, query, word))
     }
   }
 

@@ -31,7 +31,7 @@ pub fn closest(
   claim before index.call_seek(key, _) { all_answers_are_usable() and is_text(key) }
 
   // The result is what checking every word would give.
-  claim if succeeds { are_real(result, prices, query) and is_ranked(result) }
+  claim if succeeds { are_real(result, prices, query) and is_ranked(result, query) }
   claim if succeeds {
     result.size <= count and every found in result { found.cost <= max_cost }
   }
@@ -41,6 +41,7 @@ pub fn closest(
       if index_may_have(word) {
         is_fair_to(
           result,
+          query,
           max_cost,
           count,
           letters_of(word),
@@ -80,7 +81,7 @@ pub fn closest(
     }
   }
 
-  var shortlist = Shortlist.new(max_cost, count)
+  var shortlist = Shortlist.new(query, max_cost, count)
   var trail = Trail.new(prices, query, shortlist.limit()), key = List<Char>()
   loop {
     decreases keys_after(key, longest_key)
@@ -89,7 +90,9 @@ pub fn closest(
 
     // The trail's rows stay good as the limit falls.
     invariant trail.query == query and trail.is_right(prices, shortlist.limit())
-    invariant shortlist.max_cost == max_cost and shortlist.capacity == count
+    invariant shortlist.query == query
+      and shortlist.max_cost == max_cost
+      and shortlist.capacity == count
 
     // The shortlist is the right answer for the part of the index that's before the key.
     invariant are_real(shortlist.matches(), prices, query)
@@ -107,7 +110,10 @@ pub fn closest(
 
     word = ask(key, seek) else break
     spec earlier = shortlist
-    cost = trail.move_to(prices, word, shortlist.limit())
+    weighed = trail.move_to(prices, word, shortlist.limit())
+
+    // The trail can't tell a cost that's over the limit, and the query gets in even then.
+    cost = if word == query { 0 } else { weighed }
     shortlist.offer(word, cost)
     proof offer_is_fair(prices, query, earlier, shortlist, word, cost)
 

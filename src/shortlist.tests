@@ -1,18 +1,27 @@
 type Few = u32 where it <= 5
 
-test "it keeps what sorting every word would" (costs: List<Few>, max_cost: Few, capacity: Few) {
-  var shortlist = Shortlist.new(max_cost, capacity), all = List<Match>()
-  for at, cost in costs {
+test "it keeps what sorting every word would" (
+  costs: List<Few>,
+  query_at: Few,
+  max_cost: Few,
+  capacity: Few,
+) {
+  query = Int(query_at).zero_pad(6).char_list()
+  var shortlist = Shortlist.new(query, max_cost, capacity), all = List<Match>()
+  for at, drawn in costs {
     word = at.zero_pad(6).char_list()
+    is_exact = at == query_at
+    cost = if is_exact { 0 } else { drawn }
     shortlist.offer(word, cost)
-    if cost <= max_cost { all.push(Match { word, cost }) }
+    if cost <= max_cost { all.push(Match { word, cost, is_exact }) }
   }
 
-  expect shortlist.best_first() == all.sorted_by(found => found.cost).first_items(capacity)
+  expect shortlist.best_first()
+    == all.sorted_by(found => (found.cost, not found.is_exact)).first_items(capacity)
 }
 
 test "the limit falls once the list is full" {
-  var shortlist = Shortlist.new(20, 2)
+  var shortlist = Shortlist.new(['я'], 20, 2)
   shortlist.offer(['а'], 15)
   expect shortlist.limit() == 20
   shortlist.offer(['б'], 4)
@@ -21,4 +30,10 @@ test "the limit falls once the list is full" {
   expect shortlist.limit() == 3
 }
 
-expect Shortlist.new(20, 0).limit() == -1
+test "the query takes the first place from words that cost 0 too" {
+  var shortlist = Shortlist.new(['в'], 20, 2)
+  for letter in ['а', 'б', 'в', 'г'] { shortlist.offer([letter], 0) }
+  expect shortlist.best_first().map(found => found.word) == [['в'], ['а']]
+}
+
+expect Shortlist.new(['я'], 20, 0).limit() == -1

@@ -69,6 +69,7 @@ proof fn sorting_is_fair(prices: Prices, query: [Char], shortlist: Shortlist, ma
     if is_settled(prices, query, shortlist, word) {
       is_fair_to(
         matches,
+        shortlist.query,
         shortlist.max_cost,
         shortlist.capacity,
         letters_of(word),

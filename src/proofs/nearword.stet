@@ -7,10 +7,10 @@ spec fn are_spelled(matches: [Match], suggestions: [Suggestion]) -> Bool {
   }
 }
 
-proof fn order_carries_over(matches: [Match], suggestions: [Suggestion]) {
-  require are_spelled(matches, suggestions), is_ranked(matches)
+proof fn order_carries_over(matches: [Match], suggestions: [Suggestion], query: [u8]) {
+  require are_spelled(matches, suggestions), is_ranked(matches, letters_of(query))
   claim every rank, one in suggestions {
-    every earlier in 0..rank { suggestions[earlier].beats(one.word, one.cost) }
+    every earlier in 0..rank { suggestions[earlier].beats(query, one.word, one.cost) }
   } by {
     index.letters_sort_as_bytes(suggestions[earlier].word, one.word)
   }
@@ -27,12 +27,13 @@ proof fn fairness_carries_over(
   claim every word: Text {
     if is_fair_to(
       matches,
+      letters_of(query),
       limits.max_cost,
       limits.max_suggestions,
       letters_of(word),
       cost_of(prices, query, word),
     ) {
-      accounts_for(suggestions, limits, word, cost_of(prices, query, word))
+      accounts_for(suggestions, query, limits, word, cost_of(prices, query, word))
     }
   } by {
     prove every one in suggestions {
@@ -53,7 +54,7 @@ proof fn exact_match_is_first(
   require is_ranking(suggestions, prices, query, limits)
   claim if limits.max_suggestions > 0
       and query.utf8() is some(word)
-      and accounts_for(suggestions, limits, word, cost_of(prices, query, word)) {
+      and accounts_for(suggestions, query, limits, word, cost_of(prices, query, word)) {
     suggestions.size > 0 and suggestions[0].word.bytes == query and suggestions[0].cost == 0
   }
 

@@ -12,9 +12,12 @@ pub proof fn stays_fair(earlier: Shortlist, later: Shortlist, word: [Char], cost
   claim if earlier.is_fair_to(word, cost) { later.is_fair_to(word, cost) }
 }
 
-// It's fair to leave out a word that's over the limit, if it comes after all the matches.
+// It's fair to leave out a word that's over the limit, if it comes after all the matches and
+// isn't admitted as the query.
 pub proof fn over_the_limit_is_fair(shortlist: Shortlist, word: [Char], cost: Int) {
-  claim if cost > shortlist.limit() and every found in shortlist.matches() { found.word < word } {
+  claim if cost > shortlist.limit()
+      and (word != shortlist.query or shortlist.capacity == 0)
+      and every found in shortlist.matches() { found.word < word } {
     shortlist.is_fair_to(word, cost)
   }
 
