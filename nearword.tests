@@ -139,8 +139,9 @@ fn expect_no_wasted_seek(teacher: Teacher, words: [Text], query: Str, limits: Li
     costs.push(teacher.cost(query.char_list(), seen.char_list()))
     costs.sort()
     if costs.size >= limits.max_suggestions {
-      worst = costs.first_items(limits.max_suggestions).last() else 0
-      limit = min(limit, worst - 1)
+      // Only the query itself gets in by tying with the worst.
+      worst = costs.first_items(limits.max_suggestions).last() else -1
+      limit = min(Int(limits.max_cost), if keys[at] == query { worst } else { worst - 1 })
     }
 
     expect keys[at] > seen and not keys[at].has(0)
@@ -175,8 +176,14 @@ test "it stops once no later word could get in" {
     == ["", "аам", "но"]
 }
 
-fn nearest(teacher: Teacher, words: [Text], query: Str, max_cost: u32) -> List<(Text, Int)> {
-  limits = Limits { max_cost, max_suggestions: 9 }
+fn nearest(
+  teacher: Teacher,
+  words: [Text],
+  query: Str,
+  max_cost: u32,
+  room: u32 = 9,
+) -> List<(Text, Int)> {
+  limits = Limits { max_cost, max_suggestions: room }
   words_and_costs(search(teacher.prices(), query, limits, key => first_from(words, key)))
 }
 
@@ -217,6 +224,54 @@ test "it doesn't seek the start of an entry that no word can have" {
   keys =
     keys_asked(teacher_of([("а", "б\0", 1)]), ["а", "б"], "а", Limits { ..generous, max_cost: 1 })
   expect keys == [""]
+}
+
+test "free entries leave room for a slip" {
+  teacher = teacher_of([("kh", "х", 0), ("u", "ү", 1), ("e", "э", 0), ("d", "д", 0)])
+  expect nearest(teacher, ["хүн", "хүүхэд"], "khuukhed", 14) == [("хүүхэд", 2)]
+  expect nearest(teacher, ["хүн", "хүүхэд"], "khuukhd", 14) == [("хүүхэд", 12)]
+}
+
+test "a highest cost of 0 finds the words that free entries alone lead to" {
+  teacher = teacher_of([("n", "н", 0), ("o", "о", 0), ("m", "м", 0)])
+  words: List<Text> = ["нам", "ном", "номын"]
+  expect nearest(teacher, words, "nom", 0) == [("ном", 0)]
+  expect nearest(teacher, words, "nom", 14) == [("ном", 0), ("нам", 10)]
+}
+
+test "a free entry may follow a slip that uses up the limit" {
+  teacher = teacher_of([("n", "н", 0), ("o", "о", 0), ("m", "м", 0)])
+  expect nearest(teacher, ["нам"], "nom", 10) == [("нам", 10)]
+}
+
+test "words that cost 0 come in the index's order" {
+  teacher = teacher_of([("u", "у", 0), ("u", "ү", 0), ("l", "л", 0)])
+  words: List<Text> = ["уул", "уур", "үүл"]
+  expect nearest(teacher, words, "uul", 14) == [("уул", 0), ("үүл", 0), ("уур", 10)]
+  expect nearest(teacher, words, "uul", 14, room: 1) == [("уул", 0)]
+}
+
+test "free entries work one way, and don't chain" {
+  teacher = teacher_of([("h", "х", 0), ("х", "г", 0)])
+  expect nearest(teacher, ["г", "х"], "h", 99) == [("х", 0), ("г", 10)]
+  expect nearest(teacher, ["h"], "х", 99) == [("h", 10)]
+}
+
+test "an exact match comes first, ahead of earlier words that cost 0" {
+  teacher = teacher_of([("ө", "о", 0), ("ө", "у", 0), ("ө", "ү", 0)])
+  words: List<Text> = ["хол", "хул", "хүл", "хөл"]
+  ranked: List<(Text, Int)> = [("хөл", 0), ("хол", 0), ("хул", 0), ("хүл", 0)]
+  room: u32 = each(0, 1, 2, 3, 4, 5)
+  expect nearest(teacher, words, "хөл", each(0, 14), room) == ranked.first_items(room)
+}
+
+test "once the list is full of words that cost 0, it only seeks the query" {
+  teacher = teacher_of([("ө", "о", 0), ("ө", "у", 0)])
+  words: List<Text> = ["хол", "хул", "хөлс"]
+  limits = Limits { max_cost: 14, max_suggestions: 1 }
+  expect keys_asked(teacher, words, "хөл", limits) == ["", "хөл"]
+  expect nearest(teacher, words, "хөл", 14, room: 1) == [("хол", 0)]
+  expect keys_asked(teacher, words, "хөл", Limits { ..limits, max_suggestions: 0 }) == [""]
 }
 
 type ShortQuery = List<Common> where it.size <= 5

@@ -25,6 +25,8 @@ pub fn closest(
   count: u32,
   seek: fn(Str) -> Answer,
 ) -> List<Match> fails SearchError {
+  proved require not query.has('\0')
+
   // A bad answer always stops the search.
   claim succeeds == all_answers_are_usable()
   claim if fails error { error.describes_an_answer() }
@@ -70,12 +72,13 @@ pub fn closest(
   }
 
   // After the first, each key begins some word that could still get into the list, as the last
-  // offer left it.
+  // offer left it. That's a word within the limit, or the query, if it's still to come.
   claim before ask(key, _) {
     if ask called {
-      last Shortlist.offer(offered, _, _) returned _
+      last Shortlist.offer(offered, passed, _) returned _
         and offered.limit() <= max_cost
-        and not is_dead_end(prices, query, key, offered.limit())
+        and (not is_dead_end(prices, query, key, offered.limit())
+          or (key == query and passed < query and count > 0))
     } else {
       key.is_empty()
     }
@@ -117,8 +120,14 @@ pub fn closest(
     shortlist.offer(word, cost)
     proof offer_is_fair(prices, query, earlier, shortlist, word, cost)
 
-    // The leap only passes words that are over the limit, and those deserve no place.
-    next = trail.leap(prices, word, shortlist.limit())
+    // The leap only passes words that are over the limit, and those deserve no place. Once the list
+    // is full of words that cost 0, all are over it, but the query itself can still get in.
+    next = if shortlist.limit() < 0 and count > 0 and word < query {
+      some(copy query)
+    } else {
+      trail.leap(prices, word, shortlist.limit())
+    }
+
     proof leap_is_fair(prices, query, shortlist, word, next)
     proof leap_passes_a_word(key, word, next)
     proof if next is some(later) { fewer_keys_remain(key, later, longest_key) }

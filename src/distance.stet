@@ -2,8 +2,9 @@
 //
 // This is the usual table for edit distance. It has a row for each prefix of the word, and a column
 // for each prefix of the query. A row only keeps the run of cells that are within a limit, so a
-// long query takes no more work for each letter than a short one. A longer entry of the teacher's
-// jumps across the table, so a row depends on as many as four of those above it.
+// long query takes no more work for each letter than a short one, unless free entries give many
+// ways to line it up with the word. A longer entry of the teacher's jumps across the table, so a
+// row depends on as many as four of those above it.
 
 import ./prices { Prices, Respelling, longest_side }
 
@@ -257,7 +258,7 @@ inline fn cell_after(
   proof cell_is_right(rows, prices, query, prefix, column - 1, prefix.size - 1, limit)
   (typed, meant) = (query[column - 1], prefix[prefix.size - 1])
   before = above.cost(column - 1)
-  if typed == meant or before < min(cost, limit) {
+  if typed == meant or (before < cost and before <= limit) {
     cost = min(cost, before + prices.of_typing(typed, meant))
   }
 

@@ -59,6 +59,29 @@ test "one typed letter may stand for one letter or for two" {
     == [substituted(0, 'о', 'ө', 2), respelled(3, "о", "өө", 3)]
 }
 
+test "a free entry is still an edit from the table" {
+  teacher = teacher_of([("kh", "х", 0), ("u", "ү", 1), ("e", "э", 0), ("d", "д", 0)])
+  expect explain(teacher, "khuukhed".char_list(), "хүүхэд".char_list()) == [
+    respelled(0, "kh", "х", 0),
+    substituted(2, 'u', 'ү', 1),
+    substituted(3, 'u', 'ү', 1),
+    respelled(4, "kh", "х", 0),
+    substituted(6, 'e', 'э', 0),
+    substituted(7, 'd', 'д', 0),
+  ]
+}
+
+test "a word that costs 0 has its free edits" {
+  teacher = teacher_of([("n", "н", 0), ("o", "о", 0), ("m", "м", 0)])
+  expect explain(teacher, "nom".char_list(), "ном".char_list())
+    == [substituted(0, 'n', 'н', 0), substituted(1, 'o', 'о', 0), substituted(2, 'm', 'м', 0)]
+}
+
+test "an exact match has no edits, even if free entries lead to it too" {
+  teacher = teacher_of([("а", "аб", 0), ("бв", "в", 0)])
+  expect explain(teacher, "абв".char_list(), "абв".char_list()) == []
+}
+
 test "a dear longer entry gives way to ordinary edits" {
   expect explain(teacher_of([("аб", "вг", 25)]), ['а', 'б'], ['в', 'г']) == [
     Edit { at: 0, change: :replaced(Mistype { typed: 'а', meant: 'в' }), cost: 10 },

@@ -17,6 +17,7 @@ pub table Letter | char: Char {
 
 pub type Word = List<Letter> where it.size <= 6
 pub type SmallCost = u32 where 1 <= it <= 4
+pub type EntryCost = u32 where it <= 4
 pub type SmallLimit = u32 where it <= 12
 
 pub fn letters_of(word: [Letter]) -> List<Char> { word.map(letter => letter.char) }
@@ -62,7 +63,7 @@ pub data AnyTeacher {
   insertion: SmallCost,
   deletion: SmallCost,
   replacement: SmallCost,
-  entries: List<(Letter, Letter, SmallCost)>,
+  entries: List<(Letter, Letter, EntryCost)>,
 }
 
 // Leaves out the entries that `Prices.new` refuses, which have tests of their own.
@@ -93,7 +94,7 @@ pub data AnyMixedTeacher {
   deletion: SmallCost,
   replacement: SmallCost,
   is_strict: Bool,
-  entries: List<(AnySide, AnySide, SmallCost)>,
+  entries: List<(AnySide, AnySide, EntryCost)>,
 }
 
 pub fn common_letters(word: [Common]) -> List<Char> { word.map(letter => letter.char) }
@@ -186,7 +187,7 @@ pub fn Teacher.least_cost_from(self, query: [Char], prefix: [Char]) -> Int {
 
 pub fn spelled(word: [Letter]) -> Text { word.map(letter => "{letter.char}").join("") }
 
-// Checks every word, and returns the closest with their costs.
+// Checks every word, and returns the closest with their costs. The query comes before any other.
 pub fn Teacher.closest(
   self,
   query: Str,
@@ -194,11 +195,11 @@ pub fn Teacher.closest(
   max_cost: Int,
   count: Size,
 ) -> List<(Text, Int)> {
-  var near = List<(Int, Text)>()
+  var near = List<(Bool, Int, Text)>()
   for word in words {
     cost = @cost(query.char_list(), word.char_list())
-    if cost <= max_cost { near.push_unique((cost, word)) }
+    if cost <= max_cost { near.push_unique((word != query, cost, word)) }
   }
 
-  near.sorted().first_items(count).map(((cost, word)) => (word, cost))
+  near.sorted().first_items(count).map(((_, cost, word)) => (word, cost))
 }

@@ -11,7 +11,7 @@ pub data Costs {
 
 // An entry in the teacher's table: typing `typed` where the word has `meant` costs `cost`. It says
 // nothing about typing `meant` for `typed`. Each side is one to four Unicode code points, which
-// `Prices.from_entries` checks.
+// `Prices.from_entries` checks. The cost may be 0.
 pub data Entry { typed: [u32], meant: [u32], cost: u32 }
 
 // An entry of one letter for one, as `Prices.new` takes it.
@@ -19,15 +19,17 @@ pub data Substitution { typed: u32, meant: u32, cost: u32 }
 
 // Why prices were refused. A number is a position in the table, counted from 0.
 pub type PricesError =
-  | free_edit  // An ordinary edit costs 0, so another word could tie with an exact match.
-  | free_substitution(Size)  // This entry costs 0.
-  | same_letter(Size)  // This entry's two sides are the same.
-  | conflict(Size)  // An earlier entry gives the same two sides another cost.
-  | not_a_letter(Size)  // This entry has a surrogate, or a number above U+10FFFF.
-  | empty_side(Size)  // This entry has a side with no letters.
-  | long_side(Size)  // This entry has a side of more than four letters.
+  | free_edit                // An ordinary edit costs 0.
+  | free_substitution(Size)  // Never given, since an entry may be free. Older callers name it.
+  | same_letter(Size)        // This entry's two sides are the same.
+  | conflict(Size)           // An earlier entry gives the same two sides another cost.
+  | not_a_letter(Size)       // This entry has a surrogate, or a number above U+10FFFF.
+  | empty_side(Size)         // This entry has a side with no letters.
+  | long_side(Size)          // This entry has a side of more than four letters.
 
-pub type Price = Int where 1 <= it <= u32.max_value()
+// An entry of the table may be free, but an ordinary edit may not.
+pub type Price = Int where 0 <= it <= u32.max_value()
+pub type OrdinaryPrice = Price where it >= 1
 
 pub const longest_side = 4
 
@@ -38,9 +40,9 @@ pub data Respelling { typed: Side, meant: Side, price: Price }
 
 // Checked prices, which any number of searches can share.
 pub type Prices {
-  pub readonly insertion: Price,
-  pub readonly deletion: Price,
-  pub readonly replacement: Price,
+  pub readonly insertion: OrdinaryPrice,
+  pub readonly deletion: OrdinaryPrice,
+  pub readonly replacement: OrdinaryPrice,
   // The entries of one letter for one, by the letter that was typed and then the one that was
   // meant.
   pub readonly substitutions: Map<Char, Map<Char, Price>>,
@@ -60,13 +62,9 @@ spec fn Entry.has_empty_side(self) -> Bool { @typed.is_empty() or @meant.is_empt
 
 spec fn Entry.has_long_side(self) -> Bool { @typed.size > 4 or @meant.size > 4 }
 
-// It has two different sides of one to four letters, and isn't free.
+// It has two different sides of one to four letters.
 spec fn Entry.is_sound(self) -> Bool {
-  not @has_empty_side()
-    and not @has_long_side()
-    and @has_letters()
-    and @cost > 0
-    and @typed != @meant
+  not @has_empty_side() and not @has_long_side() and @has_letters() and @typed != @meant
 }
 
 // Each entry is sound, and contradicts no other.
@@ -127,7 +125,7 @@ spec fn Prices.charges(self, costs: Costs) -> Bool {
 spec fn PricesError.describes(self, costs: Costs, entries: [Entry]) -> Bool {
   match self {
     :free_edit => costs.insertion == 0 or costs.deletion == 0 or costs.replacement == 0
-    :free_substitution(at) => is_first_unsound(entries, at) and entries[at].cost == 0
+    :free_substitution(_) => false
     :same_letter(at) => is_first_unsound(entries, at) and entries[at].typed == entries[at].meant
     :conflict(at) => is_first_unsound(entries, at) and entries[at].is_sound()
     :not_a_letter(at) => is_first_unsound(entries, at) and not entries[at].has_letters()
@@ -186,9 +184,9 @@ export fn Prices.new(costs: Costs, entries: [Substitution]) -> Prices fails Pric
 
 // Returns prices with an empty table.
 fn Prices.ordinary(costs: Costs) -> Prices fails PricesError {
-  insertion = Price.of(costs.insertion) else fail :free_edit
-  deletion = Price.of(costs.deletion) else fail :free_edit
-  replacement = Price.of(costs.replacement) else fail :free_edit
+  insertion = OrdinaryPrice.of(costs.insertion) else fail :free_edit
+  deletion = OrdinaryPrice.of(costs.deletion) else fail :free_edit
+  replacement = OrdinaryPrice.of(costs.replacement) else fail :free_edit
   Prices { insertion, deletion, replacement, substitutions: Map(), respellings: Map() }
 }
 
@@ -200,9 +198,9 @@ inline fn Prices.add(edit self, at: Size, entry: Entry) fails PricesError {
   if entry.typed.is_empty() or entry.meant.is_empty() { fail :empty_side(at) }
   if max(entry.typed.size, entry.meant.size) > longest_side { fail :long_side(at) }
   if not (are_letters(entry.typed) and are_letters(entry.meant)) { fail :not_a_letter(at) }
-  price = Price.of(entry.cost) else fail :free_substitution(at)
   if entry.typed == entry.meant { fail :same_letter(at) }
 
+  price = Price(entry.cost)
   listed_price = if entry.typed.size == 1 and entry.meant.size == 1 {
     @add_substitution(Char(entry.typed[0]), Char(entry.meant[0]), price)
   } else {
@@ -262,7 +260,7 @@ pub fn Prices.listed(self, typed: Char, meant: Char) -> Price? {
 
 // Returns the cost of typing one letter where the word has another, or 0 if they're the same.
 pub fn Prices.of_typing(self, typed: Char, meant: Char) -> Int {
-  claim (result == 0) == (typed == meant)
+  claim if typed == meant { result == 0 }
   claim if typed != meant and @listed(typed, meant) is some(price) { result == price }
   claim if typed != meant and @listed(typed, meant) is none { result == @replacement }
 

@@ -16,11 +16,16 @@ test "the teacher's price holds even if it's above the ordinary one" {
   expect Prices.new(costs, [entry('а', 'я', 15)]).of_typing('а', 'я') == 15
 }
 
-test "no edit is free" {
+test "no ordinary edit is free" {
   expect Prices.new(Costs { ..costs, insertion: 0 }, []) fails :free_edit
   expect Prices.new(Costs { ..costs, deletion: 0 }, []) fails :free_edit
   expect Prices.new(Costs { ..costs, replacement: 0 }, []) fails :free_edit
-  expect Prices.new(costs, [entry('о', 'ө', 2), entry('у', 'ү', 0)]) fails :free_substitution(1)
+}
+
+test "an entry of one letter for one may be free, in one direction" {
+  prices = Prices.new(costs, [entry('у', 'ү', 2), entry('о', 'ө', 0)])
+  expect prices.listed('о', 'ө') == 0 and prices.of_typing('о', 'ө') == 0
+  expect prices.of_typing('ө', 'о') == 10
 }
 
 test "a letter can't be substituted for itself" {
@@ -37,21 +42,24 @@ test "a number that isn't a letter is refused" {
 test "an entry may be repeated, but not with another cost" {
   expect Prices.new(costs, [entry('о', 'ө', 2), entry('о', 'ө', 2)]) succeeds
   expect Prices.new(costs, [entry('о', 'ө', 2), entry('о', 'ө', 3)]) fails :conflict(1)
+  expect Prices.new(costs, [entry('о', 'ө', 0), entry('о', 'ө', 0)]) succeeds
+  expect Prices.new(costs, [entry('о', 'ө', 0), entry('о', 'ө', 1)]) fails :conflict(1)
+  expect Prices.new(costs, [entry('о', 'ө', 1), entry('о', 'ө', 0)]) fails :conflict(1)
 }
 
 fn numbers(side: Str) -> List<u32> { side.chars.map(letter => u32(letter)) }
 
-// Makes prices from `kh х 1` and then this entry.
-fn after_kh(typed: [u32], meant: [u32], cost: u32) -> Prices {
+// Makes prices from `kh х` and then this entry.
+fn after_kh(typed: [u32], meant: [u32], cost: u32, kh_cost: u32 = 1) -> Prices {
   (kh, ha) = (numbers("kh"), numbers("х"))
   Prices.from_entries(costs, [
-    Entry { typed: kh, meant: ha, cost: 1 },
+    Entry { typed: kh, meant: ha, cost: kh_cost },
     Entry { typed, meant, cost },
   ])
 }
 
-fn after_kh_comes(typed: Str, meant: Str, cost: u32) -> Prices {
-  after_kh(numbers(typed), numbers(meant), cost)
+fn after_kh_comes(typed: Str, meant: Str, cost: u32, kh_cost: u32 = 1) -> Prices {
+  after_kh(numbers(typed), numbers(meant), cost, kh_cost)
 }
 
 test "a bad longer entry is refused, with its fault and its position" {
@@ -59,7 +67,6 @@ test "a bad longer entry is refused, with its fault and its position" {
   expect after_kh_comes("kh", "", 1) fails :empty_side(1)
   expect after_kh_comes("shchh", "щ", 1) fails :long_side(1)
   expect after_kh_comes("щ", "shchh", 1) fails :long_side(1)
-  expect after_kh_comes("sh", "ш", 0) fails :free_substitution(1)
   expect after_kh_comes("kh", "kh", 1) fails :same_letter(1)
   expect after_kh_comes("kh", "х", 2) fails :conflict(1)
 }
@@ -68,8 +75,17 @@ test "an entry with several faults is refused for the first" {
   expect after_kh_comes("", "shchh", 0) fails :empty_side(1)
   expect after_kh([0xd800; 5], [0xd800; 5], 0) fails :long_side(1)
   expect after_kh([0xd800; 2], [0xd800; 2], 0) fails :not_a_letter(1)
-  expect after_kh_comes("kh", "kh", 0) fails :free_substitution(1)
-  expect after_kh_comes("kh", "х", 0) fails :free_substitution(1)
+  expect after_kh_comes("kh", "kh", 0) fails :same_letter(1)
+}
+
+test "a free entry is accepted, unless it has some other fault" {
+  expect after_kh_comes("kh", "х", 0, kh_cost: 0) succeeds
+  expect after_kh_comes("sh", "ш", 0, kh_cost: each(0, 1)) succeeds
+  expect after_kh_comes("m", "м", 0, kh_cost: 0) succeeds
+  expect after_kh_comes("kh", "х", 1, kh_cost: 0) fails :conflict(1)
+  expect after_kh_comes("kh", "х", 0, kh_cost: 1) fails :conflict(1)
+  expect after_kh_comes("sh", "sh", 0, kh_cost: 0) fails :same_letter(1)
+  expect after_kh_comes("shchh", "щ", 0, kh_cost: 0) fails :long_side(1)
 }
 
 test "a number that isn't a letter is refused anywhere in a side" {

@@ -173,7 +173,6 @@ static nearword_Prices read_prices(const char *path) {
   nearword_PricesOrPricesError made = nearword_Prices_from_entries(&costs, (nearword_EntrySlice){table, lines.count});
   if (made.kind == nearword_PricesOrPricesError_failed) {
     switch (made.failed.kind) {
-    case nearword_PricesError_free_substitution: refuse_line(lines.at[made.failed.free_substitution], "costs nothing");
     case nearword_PricesError_same_letter: {
       size_t at = made.failed.same_letter;
       refuse_line(lines.at[at], table[at].typed.size == 1 ? "has one letter twice" : "has one spelling twice");
@@ -181,7 +180,7 @@ static nearword_Prices read_prices(const char *path) {
     case nearword_PricesError_conflict: refuse_line(lines.at[made.failed.conflict], "contradicts an earlier one");
     case nearword_PricesError_not_a_letter: refuse_line(lines.at[made.failed.not_a_letter], "has something that isn't a letter");
     case nearword_PricesError_long_side: refuse_line(lines.at[made.failed.long_side], "has a spelling of more than four letters");
-    default: abort();  // None of `costs` is 0, and a line that parses has no empty side.
+    default: abort();  // None of `costs` is 0, an entry may be free, and a line that parses has no empty side.
     }
   }
 

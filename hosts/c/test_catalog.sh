@@ -67,6 +67,29 @@ expect 0 "$here/words.txt" "$scratch/table" оө <<END
     letter 2: ө -> й (10)
 END
 
+# An entry may be free, and an exact match still comes first.
+printf 'm м 0\nkh х 0\nө о 0\n' > "$scratch/table"
+expect 0 "$here/words.txt" "$scratch/table" mөнгө khавар хөл <<END
+mөнгө
+  мөнгө (0)
+    letter 1: m -> м, from the table (0)
+  монгол (10)
+    letter 1: m -> м, from the table (0)
+    letter 2: ө -> о, from the table (0)
+    letter 5: ө -> о, from the table (0)
+    letter 6: insert л (10)
+khавар
+  хавар (0)
+    letter 1: kh -> х, from the table (0)
+хөл
+  хөл (0)
+  хол (0)
+    letter 2: ө -> о, from the table (0)
+  гол (10)
+    letter 1: х -> г (10)
+    letter 2: ө -> о, from the table (0)
+END
+
 # Takes a query in Latin letters, and the word that the Latin table should put first.
 expect_first() {
   "$catalog" "$here/words.txt" "$here/latin.txt" "$1" > "$scratch/printed"
@@ -153,10 +176,10 @@ expect_refusal() {
   echo "The table's line \"$1\" $2." | expect 1 "$here/words.txt" "$scratch/table" ном
 }
 
-expect_refusal 'у ү 0' "costs nothing"
+expect_refusal 'у у 0' "has one letter twice"
 expect_refusal 'у у 2' "has one letter twice"
 expect_refusal 'о ө 3' "contradicts an earlier one"
-expect_refusal 'sh ш 0' "costs nothing"
+expect_refusal 'kh х 0' "contradicts an earlier one"
 expect_refusal 'kh kh 1' "has one spelling twice"
 expect_refusal 'kh х 2' "contradicts an earlier one"
 expect_refusal 'shchh щ 1' "has a spelling of more than four letters"

@@ -543,11 +543,8 @@ pub proof fn dead_end_is_too_far(
   }
 }
 
-pub proof fn only_the_query_is_free(prices: Prices, query: [Char], word: [Char]) {
-  claim (distance(prices, query, word) == 0) == (query == word)
+pub proof fn the_query_is_free(prices: Prices, query: [Char]) {
+  claim distance(prices, query, query) == 0
 
-  last_step(prices, query, word, query.size, word.size)
-  if query.size > 0 and word.size > 0 {
-    only_the_query_is_free(prices, query[..query.size - 1], word[..word.size - 1])
-  }
+  same_ending_is_free(prices, query, [], 0)
 }

@@ -58,7 +58,7 @@ proof fn exact_match_is_first(
     suggestions.size > 0 and suggestions[0].word.bytes == query and suggestions[0].cost == 0
   }
 
-  cost_table.only_the_query_is_free(prices, letters_of(query), letters_of(query))
+  cost_table.the_query_is_free(prices, letters_of(query))
   if suggestions.size > 0 and is_utf8(query) {
     index.letters_sort_as_bytes(query, suggestions[0].word)
   }

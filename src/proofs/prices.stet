@@ -23,8 +23,7 @@ spec fn Prices.contradicts(self, entry: Entry) -> Bool {
 // Whether this error says truly why an entry can't be added to these prices.
 spec fn PricesError.is_fault_of(self, prices: Prices, at: Size, entry: Entry) -> Bool {
   match self {
-    :free_edit => false
-    :free_substitution(named) => named == at and entry.cost == 0
+    :free_edit | :free_substitution(_) => false
     :same_letter(named) => named == at and entry.typed == entry.meant
     :conflict(named) => named == at and prices.contradicts(entry)
     :not_a_letter(named) => named == at and not entry.has_letters()
