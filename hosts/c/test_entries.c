@@ -1,5 +1,5 @@
-// Checks longer entries as C sees them: in small random catalogs, and with the Latin table on an index
-// of real size. The model here works in code points, and calls none of the library.
+// Checks longer and free entries as C sees them: in small random catalogs, and with the Latin table on
+// an index of real size. The model here works in code points, and calls none of the library.
 //
 //     test_entries LATIN_TABLE WORD_COUNT
 #define _POSIX_C_SOURCE 200809L
@@ -26,6 +26,9 @@ static size_t word_count, seeks;
 
 // How many longer edits were checked, by the sizes of their two sides.
 static size_t checked[MAX_SIDE + 1][MAX_SIDE + 1];
+
+// How many free edits were checked, and how many exact matches that an earlier word tied with.
+static size_t free_edits, exact_ties;
 
 static uint32_t below(uint32_t end) {
   static unsigned seed = 1;
@@ -82,13 +85,13 @@ static bool starts_with(const wchar_t *text, const wchar_t *start) {
   return !*start;
 }
 
-// Returns the teacher's price for two sides, or 0 if they aren't listed.
-static uint32_t listed(const wchar_t *typed, const wchar_t *meant) {
+// Returns the teacher's line for two sides, or NULL if they aren't listed.
+static const Line *listed(const wchar_t *typed, const wchar_t *meant) {
   for (size_t i = 0; i < line_count; i++) {
-    if (!wcscmp(lines[i].typed, typed) && !wcscmp(lines[i].meant, meant)) return lines[i].cost;
+    if (!wcscmp(lines[i].typed, typed) && !wcscmp(lines[i].meant, meant)) return &lines[i];
   }
 
-  return 0;
+  return NULL;
 }
 
 static uint64_t least(uint64_t a, uint64_t b) { return a < b ? a : b; }
@@ -157,8 +160,9 @@ static Line line_of(const nearword_Change *change) {
     checked[wcslen(line.typed)][wcslen(line.meant)]++;
   }
 
-  line.cost = listed(line.typed, line.meant);
-  return line;
+  const Line *given = listed(line.typed, line.meant);
+  EXPECT(given);
+  return *given;
 }
 
 // Makes the edits from left to right, checks each one, and expects to end up with the word.
@@ -170,7 +174,8 @@ static void expect_edits(const wchar_t *query, const char *word, const nearword_
     const nearword_Edit *edit = &found->edits.data[i];
     Line line = line_of(&edit->change);
     EXPECT(read <= edit->at && edit->at <= (int64_t)wcslen(query) && starts_with(&query[edit->at], line.typed));
-    EXPECT(edit->cost == line.cost && edit->cost > 0);
+    EXPECT(edit->cost == line.cost);
+    free_edits += edit->cost == 0;
     wcscat(wcsncat(made, &query[read], edit->at - read), line.meant);
     read = edit->at + wcslen(line.typed);
     total += edit->cost;
@@ -180,13 +185,23 @@ static void expect_edits(const wchar_t *query, const char *word, const nearword_
   EXPECT(!wcscmp(wcscat(made, &query[read]), wanted) && total == found->cost);
 }
 
-// Picks the cheapest word that's left, again and again, and expects the same suggestions.
+// Picks the query if the index has it, and then the cheapest word that's left, again and again. Expects
+// the same suggestions.
 static void expect_closest(const wchar_t *query, nearword_Limits limits, nearword_SuggestionList found) {
+  char text[4 * MAX_TYPED + 1];
+  wcstombs(text, query, sizeof text);
+  char (*exact)[WORD_ROOM] = bsearch(text, words, word_count, sizeof *words, compare_words);
+
   uint64_t *plain = plain_costs(query);
   size_t rank = 0;
   for (; rank < limits.max_suggestions && rank < word_count; rank++) {
     size_t best = 0;
     for (size_t i = 1; i < word_count; i++) best = plain[i] < plain[best] ? i : best;
+    if (rank == 0 && exact) {
+      exact_ties += exact != &words[best];
+      best = exact - words;
+    }
+
     if (plain[best] > limits.max_cost) break;
 
     EXPECT(rank < found.size);
@@ -224,7 +239,7 @@ static void run_round(void) {
   costs = (nearword_Costs){unit * (1 + below(9)), unit * (1 + below(9)), unit * (1 + below(9))};
   line_count = 0;
   for (uint32_t tries = below(8); tries > 0; tries--) {
-    Line line = {.cost = unit * (1 + below(7))};
+    Line line = {.cost = unit * below(8)};
     random_letters(line.typed, 1 + below(MAX_SIDE));
     random_letters(line.meant, 1 + below(MAX_SIDE));
     if (wcscmp(line.typed, line.meant) && !listed(line.typed, line.meant)) lines[line_count++] = line;
@@ -237,10 +252,13 @@ static void run_round(void) {
     wcstombs(words[i], letters, WORD_ROOM);
   }
 
+  // Sometimes the index has the query too.
+  random_word(letters, true, MAX_LETTERS);
+  if (below(4) == 0 && wcstombs(NULL, letters, 0) < WORD_ROOM) wcstombs(words[count++], letters, WORD_ROOM);
+
   sort_words(count);
   nearword_PricesOrPricesError prices = make_prices();
   EXPECT(prices.kind == nearword_PricesOrPricesError_ok);
-  random_word(letters, true, MAX_LETTERS);
   nearword_Limits limits = {.max_cost = least((uint64_t)unit * below(14), UINT32_MAX), .max_suggestions = below(8)};
   nearword_SuggestionList found = search(&prices.ok, letters, limits);
   nearword_drop_Prices(&prices.ok);  // The edits have their own copies of an entry's letters.
@@ -250,6 +268,7 @@ static void run_round(void) {
 
 static void test_small_catalogs(void) {
   for (int round = 0; round < 20000; round++) run_round();
+  EXPECT(free_edits >= 1000 && exact_ties >= 20);
   for (int typed = 1; typed <= MAX_SIDE; typed++) {
     for (int meant = 1; meant <= MAX_SIDE; meant++) {
       EXPECT(typed + meant == 2 ? checked[typed][meant] == 0 : checked[typed][meant] >= 100);
@@ -272,6 +291,28 @@ static void test_refusals(void) {
   EXPECT(error.kind == nearword_PricesError_long_side && error.long_side == 1);
   error = refusal(side_of(L"sh"), (nearword_U32Slice){(uint32_t[]){U'ш', 0xd83d}, 2});
   EXPECT(error.kind == nearword_PricesError_not_a_letter && error.not_a_letter == 1);
+}
+
+// A caller from before there were free entries may name their error, and may have stored the numbers.
+_Static_assert(nearword_PricesError_free_substitution == 1 && nearword_PricesError_long_side == 6, "renumbered");
+_Static_assert(sizeof (nearword_PricesError){0}.free_substitution == sizeof(int64_t), "retyped");
+
+static void test_free_substitution(void) {
+  nearword_Costs ordinary = {.insertion = 10, .deletion = 10, .replacement = 10};
+  nearword_SubstitutionSlice table = {(nearword_Substitution[]){{U'о', U'ө', 0}}, 1};
+  nearword_PricesOrPricesError made = nearword_Prices_new(&ordinary, table);
+  EXPECT(made.kind == nearword_PricesOrPricesError_ok);
+
+  strcpy(words[0], "өвөл");
+  sort_words(1);
+  nearword_SuggestionList found = search(&made.ok, L"овол", (nearword_Limits){.max_cost = 0, .max_suggestions = 9});
+  EXPECT(found.size == 1 && found.data[0].cost == 0 && found.data[0].edits.size == 2);
+  nearword_drop_SuggestionList(&found);
+  nearword_drop_Prices(&made.ok);
+
+  ordinary.insertion = 0;
+  made = nearword_Prices_new(&ordinary, table);
+  EXPECT(made.kind == nearword_PricesOrPricesError_failed && made.failed.kind == nearword_PricesError_free_edit);
 }
 
 static void read_table(const char *path) {
@@ -368,6 +409,7 @@ int main(int argc, char **argv) {
   EXPECT(words && size >= 40);
   test_small_catalogs();
   test_refusals();
+  test_free_substitution();
   test_large_index(argv[1], size);
   free(words);
   return 0;
