@@ -258,7 +258,7 @@ inline fn cell_after(
   proof cell_is_right(rows, prices, query, prefix, column - 1, prefix.size - 1, limit)
   (typed, meant) = (query[column - 1], prefix[prefix.size - 1])
   before = above.cost(column - 1)
-  if typed == meant or (before < cost and before <= limit) {
+  if typed == meant or before + prices.least_mistype < min(cost, limit + 1) {
     cost = min(cost, before + prices.of_typing(typed, meant))
   }
 

@@ -63,6 +63,7 @@ pub fn text_of(letters: [Char]) -> Text {
   claim letters_of(result) == letters
 
   var text = ""
+  text.reserve(2 * letters.size)  // A Cyrillic letter takes two bytes.
   for at, letter in letters {
     invariant utf8_chars(text) == code_points(letters[..at])
 

@@ -48,7 +48,13 @@ pub type Prices {
   pub readonly substitutions: Map<Char, Map<Char, Price>>,
   // The longer entries, by the last letter that was typed.
   pub readonly respellings: Map<Char, List<Respelling>>,
+  // Typing one letter for another never costs less than this.
+  pub readonly least_mistype: Price,
 }
+  claim @least_mistype <= @replacement
+  claim every _, options in @substitutions {
+    every _, price in options { @least_mistype <= price }
+  }
 
 spec fn is_letter(number: u32) -> Bool { number < 0xd800 or 0xdfff < number <= 0x10_ffff }
 
@@ -187,7 +193,14 @@ fn Prices.ordinary(costs: Costs) -> Prices fails PricesError {
   insertion = OrdinaryPrice.of(costs.insertion) else fail :free_edit
   deletion = OrdinaryPrice.of(costs.deletion) else fail :free_edit
   replacement = OrdinaryPrice.of(costs.replacement) else fail :free_edit
-  Prices { insertion, deletion, replacement, substitutions: Map(), respellings: Map() }
+  Prices {
+    insertion,
+    deletion,
+    replacement,
+    substitutions: Map(),
+    respellings: Map(),
+    least_mistype: replacement,
+  }
 }
 
 // Checks the table's entry at the position `at`, and lists it.
@@ -218,6 +231,7 @@ fn are_letters(numbers: [u32]) -> Bool { numbers.all(number => Char.of(number) i
 
 // These two list an entry unless its sides are already listed, and return the price of those sides.
 fn Prices.add_substitution(edit self, typed: Char, meant: Char, price: Price) -> Price {
+  @least_mistype = min(@least_mistype, price)
   @substitutions.get_or_insert(typed, Map()).get_or_insert(meant, price)
 }
 
@@ -260,7 +274,7 @@ pub fn Prices.listed(self, typed: Char, meant: Char) -> Price? {
 
 // Returns the cost of typing one letter where the word has another, or 0 if they're the same.
 pub fn Prices.of_typing(self, typed: Char, meant: Char) -> Int {
-  claim if typed == meant { result == 0 }
+  claim if typed == meant { result == 0 } else { result >= @least_mistype }
   claim if typed != meant and @listed(typed, meant) is some(price) { result == price }
   claim if typed != meant and @listed(typed, meant) is none { result == @replacement }
 
