@@ -1,61 +1,61 @@
-a а 1
-b б 1
-v в 1
-w в 1
-g г 1
-d д 1
-ye е 1
-e е 2
-yo ё 1
-j ж 1
-zh ж 1
-z з 1
-i и 1
-i й 1
-y й 2
-k к 1
-l л 1
-m м 1
-n н 1
-o о 1
-o ө 2
-u ө 2
-ö ө 1
-p п 1
-r р 1
-s с 1
-t т 1
-u у 1
-u ү 2
-v ү 2
-ü ү 1
-f ф 1
-kh х 1
-h х 1
-x х 1
-ts ц 1
-c ц 2
-ch ч 1
-sh ш 1
-shch щ 1
-sh щ 2
-i ъ 2
-y ы 1
-ii ы 2
-i ь 1
-' ь 1
-e э 1
-yu ю 1
-ya я 1
-a аа 3
-i ий 3
-o оо 3
-o өө 3
-u уу 3
-u үү 4
-e ээ 3
-l ль 2
-m мь 2
-n нь 2
-r рь 2
-v вь 2
+a а 0
+b б 0
+v в 0
+w в 0
+g г 0
+d д 0
+ye е 0
+e е 1
+yo ё 0
+j ж 0
+zh ж 0
+z з 0
+i и 0
+i й 0
+y й 1
+k к 0
+l л 0
+m м 0
+n н 0
+o о 0
+o ө 1
+u ө 1
+ö ө 0
+p п 0
+r р 0
+s с 0
+t т 0
+u у 0
+u ү 1
+v ү 1
+ü ү 0
+f ф 0
+kh х 0
+h х 0
+x х 0
+ts ц 0
+c ц 1
+ch ч 0
+sh ш 0
+shch щ 0
+sh щ 1
+i ъ 1
+y ы 0
+ii ы 1
+i ь 0
+' ь 0
+e э 0
+yu ю 0
+ya я 0
+a аа 2
+i ий 2
+o оо 2
+o өө 2
+u уу 2
+u үү 3
+e ээ 2
+l ль 1
+m мь 1
+n нь 1
+r рь 1
+v вь 1

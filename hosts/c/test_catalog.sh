@@ -104,6 +104,39 @@ expect_first surguuli сургууль
 expect_first surguul сургууль
 expect_first oglo өглөө
 
+# The usual spellings are free, which leaves room for a slip.
+expect 0 "$here/words.txt" "$here/latin.txt" mongl devtr tsetseg <<END
+mongl
+  монгол (10)
+    letter 1: m -> м, from the table (0)
+    letter 2: o -> о, from the table (0)
+    letter 3: n -> н, from the table (0)
+    letter 4: g -> г, from the table (0)
+    letter 5: insert о (10)
+    letter 5: l -> л, from the table (0)
+  мөнгө (11)
+    letter 1: m -> м, from the table (0)
+    letter 2: o -> ө, from the table (1)
+    letter 3: n -> н, from the table (0)
+    letter 4: g -> г, from the table (0)
+    letter 5: l -> ө (10)
+devtr
+  дэвтэр (10)
+    letter 1: d -> д, from the table (0)
+    letter 2: e -> э, from the table (0)
+    letter 3: v -> в, from the table (0)
+    letter 4: t -> т, from the table (0)
+    letter 5: insert э (10)
+    letter 5: r -> р, from the table (0)
+tsetseg
+  цэцэг (0)
+    letter 1: ts -> ц, from the table (0)
+    letter 3: e -> э, from the table (0)
+    letter 4: ts -> ц, from the table (0)
+    letter 6: e -> э, from the table (0)
+    letter 7: g -> г, from the table (0)
+END
+
 for letter in а б в г д е ё ж з и й к л м н о ө п р с т у ү ф х ц ч ш щ ъ ы ь э ю я; do
   LC_ALL=C grep -q "^[a-z]* $letter [0-9]*$" "$here/latin.txt" || { echo "latin.txt can't spell $letter"; exit 1; }
 done

@@ -344,11 +344,13 @@ static void make_words(size_t count) {
   sort_words(count);
 }
 
-// Spells each letter of a word in the first way that the table lists.
-static void type_in_latin(const char *word, wchar_t *query) {
+// Spells each letter of a word in the first way that the table lists. A slip leaves one letter out.
+static void type_in_latin(const char *word, bool has_slip, wchar_t *query) {
   wchar_t letters[MAX_LETTERS + 1];
   query[0] = 0;
-  for (size_t at = 0, size = mbstowcs(letters, word, MAX_LETTERS + 1); at < size; at++) {
+  size_t size = mbstowcs(letters, word, MAX_LETTERS + 1), left_out = has_slip ? below(size) : size;
+  for (size_t at = 0; at < size; at++) {
+    if (at == left_out) continue;
     size_t i = 0;
     while (wcscmp(lines[i].meant, (wchar_t[]){letters[at], 0})) EXPECT(++i < line_count);
     wcscat(query, lines[i].typed);
@@ -358,7 +360,7 @@ static void type_in_latin(const char *word, wchar_t *query) {
 typedef struct { size_t mean_seeks, in_top_five; } Outcome;
 
 // Searches for words of the index as they're typed in Latin letters.
-static Outcome test_pupils(const nearword_Prices *prices, uint32_t max_cost, int queries) {
+static Outcome test_pupils(const nearword_Prices *prices, uint32_t max_cost, bool has_slip, int queries) {
   nearword_Limits limits = {.max_cost = max_cost, .max_suggestions = 10};
   size_t in_top_five = 0;
   clock_t ticks = 0;
@@ -366,7 +368,7 @@ static Outcome test_pupils(const nearword_Prices *prices, uint32_t max_cost, int
   for (int i = 0; i < queries; i++) {
     const char *word = words[below(word_count)];
     wchar_t query[MAX_TYPED + 1];
-    type_in_latin(word, query);
+    type_in_latin(word, has_slip, query);
 
     clock_t start = clock();
     nearword_SuggestionList found = search(prices, query, limits);
@@ -381,8 +383,9 @@ static Outcome test_pupils(const nearword_Prices *prices, uint32_t max_cost, int
     nearword_drop_SuggestionList(&found);
   }
 
-  printf("%zu words, Latin, max_cost %u: %zu seeks and %.3f ms a search, and %zu of %d in the top five\n", word_count,
-         max_cost, seeks / queries, 1000.0 * ticks / CLOCKS_PER_SEC / queries, in_top_five, queries);
+  printf("%zu words, Latin%s, max_cost %u: %zu seeks and %.3f ms a search, and %zu of %d in the top five\n", word_count,
+         has_slip ? " with a slip" : "", max_cost, seeks / queries, 1000.0 * ticks / CLOCKS_PER_SEC / queries,
+         in_top_five, queries);
   return (Outcome){seeks / queries, in_top_five};
 }
 
@@ -395,10 +398,16 @@ static void test_large_index(const char *table_path, size_t size) {
 
   // It still leaps. A typed letter such as i has several meanings, and each is a prefix that can match,
   // so it takes a few times the seeks that test_library.c allows.
-  EXPECT(test_pupils(&prices.ok, 9, 300).mean_seeks < 100);
-  Outcome usual = test_pupils(&prices.ok, 14, 300);
+  EXPECT(test_pupils(&prices.ok, 9, false, 300).mean_seeks < 100);
+  Outcome usual = test_pupils(&prices.ok, 14, false, 300);
   EXPECT(usual.mean_seeks < 3000 && usual.in_top_five >= 290);
-  EXPECT(test_pupils(&prices.ok, 24, 40).mean_seeks < 70 * 1000);
+  EXPECT(test_pupils(&prices.ok, 24, false, 40).mean_seeks < 70 * 1000);
+
+  // The usual spellings are free, so the catalog's limit has room for a slip. A short word that has lost
+  // a letter is as near to many others, so not all are found.
+  EXPECT(test_pupils(&prices.ok, 0, false, 300).mean_seeks < 30);
+  Outcome slipped = test_pupils(&prices.ok, 14, true, 300);
+  EXPECT(slipped.mean_seeks < 3000 && slipped.in_top_five >= 200);
   nearword_drop_Prices(&prices.ok);
 }
 
