@@ -11,7 +11,7 @@ import ./src/index {
   letters_of, text_of,
 }
 import ./src/prices { Prices }
-import ./src/shortlist { Match, is_fair_to, is_ranked }
+import ./src/shortlist { Match, beats, is_fair_to, is_ranked }
 
 part src/proofs/nearword
 

@@ -1,12 +1,12 @@
 // The search itself, which seeks a word, weighs it, and leaps to the next key that could match.
 
-import ./distance { agree, distance, is_dead_end }
+import ./distance { agree, distance, is_dead_end, the_query_is_free }
 import ./index {
   Answer, SearchError, all_answers_are_usable, ask, index_gave, index_may_have, is_text, letters_of,
 }
 import ./prices { Prices }
 import ./shortlist as ranking { Match, Shortlist, is_fair_to, is_ranked }
-import ./trail { Trail, is_leapt }
+import ./trail { Trail, is_leapt, limit_may_fall }
 
 part proofs/closest
 
@@ -84,6 +84,7 @@ pub fn closest(
     }
   }
 
+  proof the_query_is_free(prices, query)
   var shortlist = Shortlist.new(query, max_cost, count)
   var trail = Trail.new(prices, query, shortlist.limit()), key = List<Char>()
   loop {
@@ -119,6 +120,7 @@ pub fn closest(
     cost = if word == query { 0 } else { weighed }
     shortlist.offer(word, cost)
     proof offer_is_fair(prices, query, earlier, shortlist, word, cost)
+    proof limit_may_fall(trail, prices, word, earlier.limit(), shortlist.limit())
 
     // The leap only passes words that are over the limit, and those deserve no place. Once the list
     // is full of words that cost 0, all are over it, but the query itself can still get in.

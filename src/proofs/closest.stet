@@ -15,7 +15,8 @@ proof fn offer_is_fair(
   cost: Int,
 ) {
   require later.improves_on(earlier), later.is_fair_to(word, cost)
-  require agree(cost, distance(prices, query, word), earlier.limit())
+  require earlier.query == query, agree(cost, distance(prices, query, word), earlier.limit())
+  require if word == query { cost == distance(prices, query, word) }
   require every found in earlier.matches() { found.word < word }
   claim every other: Text {
     if is_settled(prices, query, earlier, other) or letters_of(other) == word {
@@ -44,6 +45,8 @@ proof fn leap_is_fair(
     if is_leapt(word, other, next) { distance(prices, query, other) > shortlist.limit() }
   }
 
+  require shortlist.query == query, shortlist.capacity == 0 or not is_leapt(word, query, next)
+
   claim if next is some(key) and word < key {
     every found in shortlist.matches() { found.word < key }
   }
@@ -64,12 +67,12 @@ proof fn leap_is_fair(
 }
 
 proof fn sorting_is_fair(prices: Prices, query: [Char], shortlist: Shortlist, matches: [Match]) {
-  require is_permutation(matches, shortlist.matches())
+  require shortlist.query == query, is_permutation(matches, shortlist.matches())
   claim every word: Text {
     if is_settled(prices, query, shortlist, word) {
       is_fair_to(
         matches,
-        shortlist.query,
+        query,
         shortlist.max_cost,
         shortlist.capacity,
         letters_of(word),

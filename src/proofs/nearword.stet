@@ -7,12 +7,22 @@ spec fn are_spelled(matches: [Match], suggestions: [Suggestion]) -> Bool {
   }
 }
 
+proof fn rank_carries_over(found: Match, one: Suggestion, query: [u8], word: Str, cost: Int) {
+  require is_utf8(query), letters_of(one.word) == found.word, one.cost == found.cost
+  claim one.beats(query, word, cost) == beats(found, letters_of(query), letters_of(word), cost)
+  claim (one.word == word) == (found.word == letters_of(word))
+
+  index.letters_sort_as_bytes(one.word, word)
+  index.letters_sort_as_bytes(one.word, query)
+  index.letters_sort_as_bytes(word, query)
+}
+
 proof fn order_carries_over(matches: [Match], suggestions: [Suggestion], query: [u8]) {
-  require are_spelled(matches, suggestions), is_ranked(matches, letters_of(query))
+  require is_utf8(query), are_spelled(matches, suggestions), is_ranked(matches, letters_of(query))
   claim every rank, one in suggestions {
     every earlier in 0..rank { suggestions[earlier].beats(query, one.word, one.cost) }
   } by {
-    index.letters_sort_as_bytes(suggestions[earlier].word, one.word)
+    rank_carries_over(matches[earlier], suggestions[earlier], query, one.word, one.cost)
   }
 }
 
@@ -23,7 +33,7 @@ proof fn fairness_carries_over(
   query: [u8],
   limits: Limits,
 ) {
-  require are_spelled(matches, suggestions)
+  require is_utf8(query), are_spelled(matches, suggestions)
   claim every word: Text {
     if is_fair_to(
       matches,
@@ -36,11 +46,13 @@ proof fn fairness_carries_over(
       accounts_for(suggestions, query, limits, word, cost_of(prices, query, word))
     }
   } by {
-    prove every one in suggestions {
-      (letters_of(one.word) < letters_of(word)) == one.word.bytes.less(word)
-        and (letters_of(one.word) == letters_of(word)) == (one.word == word)
+    cost = cost_of(prices, query, word)
+    prove every rank, one in suggestions {
+      one.beats(query, word, cost)
+          == beats(matches[rank], letters_of(query), letters_of(word), cost)
+        and (one.word == word) == (matches[rank].word == letters_of(word))
     } by {
-      index.letters_sort_as_bytes(one.word, word)
+      rank_carries_over(matches[rank], one, query, word, cost)
     }
   }
 }

@@ -85,3 +85,8 @@ proof fn leap_is_safe(
     branch_is_too_far(trail, prices, word, other, if at == depth { letter } else { none }, limit)
   }
 }
+
+pub proof fn limit_may_fall(trail: Trail, prices: Prices, word: [Char], limit: Int, lower: Int) {
+  require trail.is_at(prices, word, limit), lower <= limit
+  claim trail.is_at(prices, word, lower)
+}
