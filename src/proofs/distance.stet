@@ -434,7 +434,6 @@ proof fn finishing_can_match(
   claim can_match_by(prices, query, prefix + [one.meant[done]], one.meant[done + 1..], limit)
 
   stem = prefix + [one.meant[done]] + one.meant[done + 1..]
-  prove stem == prefix[..prefix.size - done] + one.meant
   last_step(prices, query, stem, column, stem.size)
   same_ending_is_free(prices, query, stem, column)
 }
@@ -508,6 +507,7 @@ proof fn dead_end_stays_dead(
   require is_dead_end(prices, query, prefix, limit), not prefix.has('\0'), letter != '\0'
   claim is_dead_end(prices, query, prefix + [letter], limit)
 
+  // No entry can go on from a dead end, since one that was under way would have kept it alive.
   prove every column in 1..query.size + 1 {
     every one in prices.respellings_ending(query[column - 1]) {
       every done in 0..one.meant.size {

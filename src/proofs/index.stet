@@ -10,14 +10,6 @@ proof fn first_letter_decides(a: [u8], b: [u8]) {
   require a.size > 0, b.size > 0, utf8_whole(a, 0), utf8_whole(b, 0)
   claim if utf8_point(a, 0) < utf8_point(b, 0) { a.less(b) }
   claim if utf8_point(a, 0) == utf8_point(b, 0) { a[..utf8_width(a[0])] == b[..utf8_width(b[0])] }
-
-  if a[0] == b[0] and a[0] >= 128 {
-    less_past(a, b, 1)
-    if a[1] == b[1] and a[0] >= 224 {
-      less_past(a, b, 2)
-      if a[2] == b[2] and a[0] >= 240 { less_past(a, b, 3) }
-    }
-  }
 }
 
 proof fn encodings_sort_alike(a: [u8], b: [u8], first: [Char], second: [Char]) {

@@ -71,7 +71,4 @@ proof fn exact_match_is_first(
   }
 
   cost_table.the_query_is_free(prices, letters_of(query))
-  if suggestions.size > 0 and is_utf8(query) {
-    index.letters_sort_as_bytes(query, suggestions[0].word)
-  }
 }
