@@ -1,5 +1,5 @@
 # nearword
-A library for C programs that finds near spellings in a sorted word index. The index stays yours, and only has to answer one question: what's the first word at or after this key? nearword leaps over the prefixes that can't match, and returns the closest words with the edits behind each. A teacher's table makes chosen substitutions cheap, so a pupil with no Ө key can type овол and find өвөл, and one with a Latin keyboard can type tsetseg and find цэцэг.
+A library for C programs that finds near spellings in a sorted word index. The index stays yours, and only has to answer one question: what's the first word at or after this key? nearword leaps over the prefixes that can't match, and returns the closest words with the edits behind each. A teacher's table makes chosen substitutions cheap or free, so a pupil with no Ө key can type овол and find өвөл, and one with a Latin keyboard can type tsetseg and find цэцэг.
 
 ## Try it
 This builds the library, and a small catalog program that calls it. The first release takes a few minutes, since it proves the claims.
@@ -18,24 +18,25 @@ out/catalog hosts/c/words.txt hosts/c/keyboard.txt уул
     letter 3: л -> р (10)
 ```
 
-Each line of a table has what's typed, what's meant and a cost, as in `kh х 1`. Either side may have up to four letters. hosts/c/latin.txt is a table for Latin keyboards, with a spelling for each of the 35 Mongolian letters.
+Each line of a table has what's typed, what's meant and a cost, as in `kh х 0`. Either side may have up to four letters, and the cost may be 0. hosts/c/latin.txt is a table for Latin keyboards, with a spelling for each of the 35 Mongolian letters. The usual spellings are free, so tsetseg finds цэцэг at 0, and a word of any length has room for a slip.
 ```sh
-out/catalog hosts/c/words.txt hosts/c/latin.txt tsetseg oglo
+out/catalog hosts/c/words.txt hosts/c/latin.txt devtr oglo
 ```
 ```text
-tsetseg
-  цэцэг (5)
-    letter 1: ts -> ц, from the table (1)
-    letter 3: e -> э, from the table (1)
-    letter 4: ts -> ц, from the table (1)
-    letter 6: e -> э, from the table (1)
-    letter 7: g -> г, from the table (1)
+devtr
+  дэвтэр (10)
+    letter 1: d -> д, from the table (0)
+    letter 2: e -> э, from the table (0)
+    letter 3: v -> в, from the table (0)
+    letter 4: t -> т, from the table (0)
+    letter 5: insert э (10)
+    letter 5: r -> р, from the table (0)
 oglo
-  өглөө (7)
-    letter 1: o -> ө, from the table (2)
-    letter 2: g -> г, from the table (1)
-    letter 3: l -> л, from the table (1)
-    letter 4: o -> өө, from the table (3)
+  өглөө (3)
+    letter 1: o -> ө, from the table (1)
+    letter 2: g -> г, from the table (0)
+    letter 3: l -> л, from the table (0)
+    letter 4: o -> өө, from the table (2)
 ```
 
 ## Call it
@@ -82,13 +83,15 @@ int main(void) {
 For entries of several letters, make the prices with `nearword_Prices_from_entries` instead. Each side is one to four code points, and one table may mix all sizes.
 ```c
 nearword_Entry table[] = {
-  {.typed = {U"kh", 2}, .meant = {U"х", 1}, .cost = 1},
+  {.typed = {U"kh", 2}, .meant = {U"х", 1}, .cost = 0},
   {.typed = {U"о", 1}, .meant = {U"өө", 2}, .cost = 3},
   {.typed = {U"о", 1}, .meant = {U"ө", 1}, .cost = 2},
 };
 nearword_PricesOrPricesError prices = nearword_Prices_from_entries(&costs, (nearword_EntrySlice){table, 3});
 ```
 An entry of one letter for one takes the place of the ordinary replacement, and its edit's kind is `substituted`. A longer one is just one more way to a word. Its edit's kind is `respelled`, and it has all the letters of both sides, which are freed with the suggestions.
+
+An entry may cost 0, in either form of table, and is still shown as an edit. So a suggestion that costs 0 needn't be the query: an exact match is the one with no edits. It comes first, even if an earlier word costs 0 too. The error `free_substitution` is never given, and is only in the header so that older callers build.
 
 - **Sort the index by its UTF-8 bytes,** as `strcmp` does, and not in dictionary order. An answer that's before its key stops the search with `out_of_order`. An index that silently skips words, as a binary search of an unsorted list does, looks just like one that lacks them. So the wrong order can lose even an exact match, with no error.
 - **A letter is a Unicode code point,** compared as it is. Put words and queries in the same form, such as lower-case NFC.
@@ -107,24 +110,28 @@ An entry of one letter for one takes the place of the ordinary replacement, and 
 With hosts/c/latin.txt, on the same words typed in Latin letters:
 
 | `max_cost` | Seeks | Time | The word is in the top five |
-|-:|-:|-:|-:|
-| 9 | 47 | 0.07 ms | 187 of 300 |
-| 14 | 2,400 | 3 ms | 298 of 300 |
-| 24 | 54,000 | 85 ms | 300 of 300 |
+|-|-:|-:|-:|
+| 0 | 13 | 0.04 ms | 172 of 300 |
+| 9 | 45 | 0.08 ms | 300 of 300 |
+| 14 | 2,700 | 5 ms | 300 of 300 |
+| 14, with one letter left out | 2,600 | 4 ms | 235 of 300 |
+| 24 | 46,000 | 70 ms | 40 of 40 |
 
-Every Latin letter is an edit, at a cost of 1 or 2, so `max_cost` has to leave room for the whole word. The extra seeks come from typed letters with several meanings, such as i and u. Each seek also takes longer as more of the longer entries end with the same typed letter, which only shows in a table of thousands.
+A `max_cost` of 0 misses a word with a spelling that isn't free, such as o for ө. The extra seeks come from typed letters with several meanings, such as i and u. Each seek also takes longer as more of the longer entries end with the same typed letter, which only shows in a table of thousands.
 
-A very high `max_cost` can visit every word, and then takes time in proportion to the query's length too: about 50 s for 1,000 letters, or two minutes with the Latin table. It also takes about 8 bytes for each pair of a letter in the query and a letter in a word. The library puts no limit on a query's length, so with a very high one, you may want your own.
+`max_cost` doesn't limit what free entries lead to. If one letter is free for every other, even 0 can visit every word. If they line a query up with a word in many ways, as `a а 0`, `a аа 0` and `aa а 0` do, a query and a word of 10,000 letters take 4 s and 400 MB. The Latin table does neither.
+
+A very high `max_cost` can visit every word, and then takes time in proportion to the query's length too: about 50 s for 1,000 letters, or two to three minutes with the Latin table. It also takes about 8 bytes for each pair of a letter in the query and a letter in a word. The library puts no limit on a query's length, so with a very high one, you may want your own.
 
 ## What's proved
-These hold for any query, prices and limits, with longer entries or without. They speak of the keys that `seek` is given and the bytes that it answers with, in `strcmp`'s order, which is proved to be that of the letters too.
-- **The suggestions are those that checking every word would give,** if the index answers truly. They come from the index, cheapest first, with ties in the index's order and no repeats. A word is left out only if it costs too much, or the list is full of words that rank ahead of it.
-- **An exact match comes first,** if the index has it and at least one suggestion was asked for.
+These hold for any query, prices and limits, with longer or free entries or without. They speak of the keys that `seek` is given and the bytes that it answers with, in `strcmp`'s order, which is proved to be that of the letters too.
+- **The suggestions are those that checking every word would give,** if the index answers truly. They come from the index, cheapest first, with no repeats. Ties are in the index's order, except that the query itself wins any. A word is left out only if it costs too much, or the list is full of words that rank ahead of it.
+- **An exact match comes first,** if the index has it and at least one suggestion was asked for. That holds however many other words cost 0.
 - **The edits turn the query into the word** and add up to its cost, and no other edits do it for less. Each is of whole code points, and each from the table is an entry that was given, at its cost.
-- **The prices are the ones that were given.** They're refused exactly when an edit is free, a side is empty or has more than four letters, an entry has a number that isn't a letter, its two sides are the same, or two entries disagree. An error that names an entry names the first bad one, and a fault that it has.
+- **The prices are the ones that were given.** They're refused exactly when an ordinary edit is free, a side is empty or has more than four letters, an entry has a number that isn't a letter, its two sides are the same, or two entries disagree. An error that names an entry names the first bad one, and a fault that it has.
 - **An answer that's out of order, unreadable or not text fails the search,** and so does a query that isn't text. Nothing else does. The error says truly what was wrong, and nothing is sought after it.
 - **A search of a list of words ends.** With any index, it seeks at most once for each word, and once more.
-- **It seeks no prefix that can't match.** The first key is empty. Each later one begins some possible word that's cheap enough to get into the list at that moment. No key has a zero byte.
+- **It seeks no prefix that can't match.** The first key is empty. Each later one begins some possible word that's cheap enough to get into the list at that moment, which may be the query itself. No key has a zero byte.
 - **No check inside the library can fail,** and so abort the process.
 
 ### Where the proofs stop
@@ -134,11 +141,12 @@ These hold for any query, prices and limits, with longer entries or without. The
 
 ## What's only tested
 - What C sees: each edit's kind, position, letters and cost, in letters of one to four bytes, and the errors. Also which fault is named, if an entry has several.
-- That a caller from before there were longer entries still builds, and gets the same answers.
+- That an exact match has no edits, even where free entries lead to it too.
+- That a caller from before there were longer or free entries still builds, and gets the same answers.
 - The catalog program, searches in several threads, a search inside `seek`, and a comparison with checking each of 900,000 words.
 - How many seeks a search of that index takes, and that the Latin table finds its words.
 
-test/hosts.sh runs those. After a change to a claim, also run slow/release.sh, since a release can refuse what `stet prove` accepts.
+`stet test --scripts` runs those. After a change to a claim, also run slow/release.sh, since a release can refuse what `stet prove` accepts.
 
 ## Where things are
 | File | What it has |
