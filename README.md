@@ -124,20 +124,21 @@ A `max_cost` of 0 misses a word with a spelling that isn't free, such as o for Ó
 A very high `max_cost` can visit every word, and then takes time in proportion to the query's length too: about 50 s for 1,000 letters, or two to three minutes with the Latin table. It also takes about 8 bytes for each pair of a letter in the query and a letter in a word. The library puts no limit on a query's length, so with a very high one, you may want your own.
 
 ## What's proved
-These hold for any query, prices and limits, with longer or free entries or without. They speak of the keys that `seek` is given and the bytes that it answers with, in `strcmp`'s order, which is proved to be that of the letters too.
-- **The suggestions are those that checking every word would give,** if the index answers truly. They come from the index, cheapest first, with no repeats. Ties are in the index's order, except that the query itself wins any. A word is left out only if it costs too much, or the list is full of words that rank ahead of it.
+These hold for any query, prices and limits, with longer or free entries or without. "Order" means `strcmp`'s, which is proved to be that of the code points too.
+- **The suggestions are those that checking every word would give.** They come from the index, cheapest first, with no repeats. The query itself wins any tie, and other ties are in the index's order. A word is left out only if it costs too much, or the list is full of words that rank ahead of it.
 - **An exact match comes first,** if the index has it and at least one suggestion was asked for. That holds however many other words cost 0.
-- **The edits turn the query into the word** and add up to its cost, and no other edits do it for less. Each is of whole code points, and each from the table is an entry that was given, at its cost.
+- **The edits turn the query into the word,** and add up to its cost. No other edits do it for less, given that no letter is edited twice. Each is of whole code points, and each from the table is an entry that was given, at its cost.
 - **The prices are the ones that were given.** They're refused exactly when an ordinary edit is free, a side is empty or has more than four letters, an entry has a number that isn't a letter, its two sides are the same, or two entries disagree. An error that names an entry names the first bad one, and a fault that it has.
-- **An answer that's out of order, unreadable or not text fails the search,** and so does a query that isn't text. Nothing else does. The error says truly what was wrong, and nothing is sought after it.
-- **A search of a list of words ends.** With any index, it seeks at most once for each word, and once more.
-- **It seeks no prefix that can't match.** The first key is empty. Each later one begins some possible word that's cheap enough to get into the list at that moment, which may be the query itself. No key has a zero byte.
+- **A bad query or a bad answer fails the search,** and nothing else does. A query or a word is bad if it isn't UTF-8 or has a zero byte. An answer is also bad if it's `unreadable`, or a word that's before its key. The error says truly what was wrong, and nothing is sought after it.
+- **A search seeks at most once for each word** of the index, and once more.
+- **It seeks no prefix that can't match.** The first key is empty. Each later one is the query, or the start of some spelling that's cheap enough to get into the list at that moment. No key has a zero byte.
 - **No check inside the library can fail,** and so abort the process.
 
 ### Where the proofs stop
-- The claims only see the calls of `seek` that go through a one-line helper. That there are no others is only tested, and the rules on which keys it's given, and how many, depend on that.
-- That it's your `seek` which answers, and that the search ends, are proved for a `seek` that has no state. One with a cursor or a buffer runs the same code, but for that those two are only tested.
-- They assume that `seek` returns, and doesn't start another search. They don't cover running out of memory or stack, or say how long a search takes.
+- **The first two rules need an index that never skips a word.** One that does, as when it's sorted in dictionary order, loses that word with no error.
+- **That a search ends** is proved only for a sorted list of words that's searched from Stet. With a `seek` in C, the limit on seeks is proved, and the rest is only tested.
+- **The proofs watch the one line that calls `seek`.** That no other line calls it is only tested. That this line gets its answers from your `seek` is proved if yours has no state, and only tested if it has a cursor or a buffer.
+- **They assume that `seek` returns,** with a `kind` that's in the header, and doesn't start another search. They don't cover running out of memory or stack, or say how long a search takes.
 
 ## What's only tested
 - What C sees: each edit's kind, position, letters and cost, in letters of one to four bytes, and the errors. Also which fault is named, if an entry has several.
