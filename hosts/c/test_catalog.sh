@@ -166,6 +166,31 @@ expect 1 "$scratch/words" "$here/keyboard.txt" ном <<END
 $scratch/words has a zero byte. Save it as UTF-8 text.
 END
 
+# Is like `expect 0`, but leaves out the edits.
+expect_words() {
+  "$catalog" "$@" > "$scratch/printed" 2>&1 || { cat "$scratch/printed"; echo "$*: failed"; exit 1; }
+  grep -v '^    letter ' "$scratch/printed" > "$scratch/suggested"
+  diff -u - "$scratch/suggested"
+}
+
+# Spaces and tabs around a word aren't part of it, but a space inside one is a letter.
+printf 'нам\nном \n\t өглөө\t \r\nулаан баатар\n' > "$scratch/words"
+expect_words "$scratch/words" "$here/keyboard.txt" ном оглоо улаанбаатар <<END
+ном
+  ном (0)
+  нам (10)
+оглоо
+  өглөө (6)
+улаанбаатар
+  улаан баатар (10)
+END
+
+# A line of only spaces and tabs is skipped, in either file. In a query, any space is a letter.
+printf 'ном\n \t\nном  \n \n' > "$scratch/words"
+printf 'о ө 2\n  \n' > "$scratch/table"
+printf '%s\n' ном '  ном (0)' а '  nothing is near' 'ном ' '  ном (10)' |
+  expect_words "$scratch/words" "$scratch/table" ном а 'ном '
+
 # Copies its input's lines, with $1 before the first and $2 between them, and $3 after the last.
 save_as() {
   before=$1
