@@ -23,6 +23,9 @@ compile() {
 compile catalog
 sh hosts/c/test_catalog.sh dist/catalog
 
+compile test_files
+dist/test_files dist/catalog dist/drawn_words.txt dist/drawn_table.txt
+
 # These two were written before there were longer entries, so they also show that such a caller still
 # builds, and gets the same answers.
 compile test_edits
