@@ -12,6 +12,7 @@
 6. If the index answers out of order, I get an error, and no suggestions.
 7. My search ends, and never aborts the catalog over what I typed, what the teacher listed or what the index answered, unless memory runs out.
 8. After its first seek, my search asks for no prefix that can't match.
+9. If the catalog accepts my files, each word in them finds itself first, at 0, whatever spaces or tabs stand around it.
 
 ## Other rules
 - A letter is one code point, compared as it's stored. Case isn't folded, and и followed by a combining breve is two letters, and not й.
@@ -33,4 +34,5 @@
 - An empty query is searched like any other, and finds the short words.
 - Every search for valid text starts by seeking the empty key, even if no suggestions were asked for.
 - If several ways of editing cost the same, only one of them is shown.
-- The catalog program reads UTF-8 files, whose lines end with LF, CR or both. It skips empty lines and a byte order mark at the start of a line, and refuses a file that has a zero byte.
+- The catalog program reads UTF-8 files, whose lines end with LF, CR or both. It skips a byte order mark at the start of a line, and a line that has nothing else but spaces and tabs. It refuses a file that has a zero byte.
+- In the catalog's words, spaces and tabs at either end of a line aren't part of the word. They're letters inside a word, anywhere in a query, and for the library's other callers.

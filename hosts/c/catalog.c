@@ -105,7 +105,9 @@ static const char *without_mark(const char *line) {
   return strncmp(line, mark, strlen(mark)) == 0 ? line + strlen(mark) : line;
 }
 
-// Returns the lines of a file that aren't empty. A line may end with LF, CR or both.
+static const char blanks[] = " \t";
+
+// Returns the lines of a file that aren't blank. A line may end with LF, CR or both.
 static Lines read_lines(const char *path) {
   FILE *file = fopen(path, "r");
   if (!file) give_up(path);
@@ -122,7 +124,7 @@ static Lines read_lines(const char *path) {
 
     for (const char *line = strtok(text, "\r\n"); line; line = strtok(NULL, "\r\n")) {
       line = without_mark(line);
-      if (!*line) continue;
+      if (!line[strspn(line, blanks)]) continue;
       if (lines.count == room) lines.at = realloc(lines.at, (room = room * 2 + 16) * sizeof *lines.at);
       if (!lines.at || !(lines.at[lines.count++] = strdup(line))) give_up(path);
     }
@@ -140,6 +142,22 @@ static void free_lines(Lines *lines) {
 }
 
 static int compare_words(const void *a, const void *b) { return strcmp(*(char *const *)a, *(char *const *)b); }
+
+static void trim(char *line) {
+  const char *word = line + strspn(line, blanks);
+  size_t size = strlen(word);
+  while (size > 0 && strchr(blanks, word[size - 1])) size--;
+  memmove(line, word, size);
+  line[size] = 0;
+}
+
+// Returns a file's words in the index's order, without the spaces and tabs around them.
+static Lines read_words(const char *path) {
+  Lines words = read_lines(path);
+  for (size_t i = 0; i < words.count; i++) trim(words.at[i]);
+  if (words.count > 0) qsort(words.at, words.count, sizeof *words.at, compare_words);
+  return words;
+}
 
 static nearword_U32Slice side_of(const wchar_t *letters) {
   return (nearword_U32Slice){.data = (const uint32_t *)letters, .size = wcslen(letters)};
@@ -204,8 +222,7 @@ int main(int argc, char **argv) {
   if (!setlocale(LC_CTYPE, "C.UTF-8")) give_up("the locale C.UTF-8");
 
   nearword_Prices prices = read_prices(argv[2]);
-  Lines words = read_lines(argv[1]);
-  if (words.count > 0) qsort(words.at, words.count, sizeof *words.at, compare_words);
+  Lines words = read_words(argv[1]);
 
   bool is_ok = true;
   for (int i = 3; i < argc && is_ok; i++) is_ok = look_up(&prices, &words, argv[i]);
