@@ -147,7 +147,28 @@ END
 
 printf '\320\n' > "$scratch/words"
 expect 1 "$scratch/words" "$here/keyboard.txt" ном <<END
-A word in the index isn't UTF-8.
+$scratch/words, line 1, isn't UTF-8.
+END
+
+# A line that isn't UTF-8 is named, whether a search would reach it, as for багш, or not. The first is
+# ном in Windows-1251.
+for bad in '\355\356\354' '\355\240\200' '\364\220\200\200' '\300\257' '\302\240\320'; do
+  { cat "$here/words.txt"; printf "$bad\n"; } > "$scratch/words"
+  for query in ном багш; do
+    echo "$scratch/words, line 65, isn't UTF-8." | expect 1 "$scratch/words" "$here/keyboard.txt" "$query"
+  done
+done
+
+# The table is checked before the words, and its text before its entries.
+printf 'у у 2\nk\320 х 1\n' > "$scratch/table"
+expect 1 "$scratch/words" "$scratch/table" ном <<END
+$scratch/table, line 2, isn't UTF-8.
+END
+
+# A zero byte is refused first, even if it's on a later line.
+printf '\355\nном\000\n' > "$scratch/words"
+expect 1 "$scratch/words" "$here/keyboard.txt" ном <<END
+$scratch/words has a zero byte. Save it as UTF-8 text.
 END
 
 # Notepad may begin a file with a byte order mark, and some spreadsheets end each line with just a CR.
@@ -245,7 +266,6 @@ expect_refusal "щ $(printf '%05000d' 0) 1" "has a spelling of more than four le
 expect_refusal ' х 1' "isn't two spellings and a cost"
 expect_refusal 'kh  1' "isn't two spellings and a cost"
 expect_refusal 'k h х 1' "isn't two spellings and a cost"
-expect_refusal "$(printf 'k\320 х 1')" "isn't two spellings and a cost"
 expect_refusal 'у ү -1' "isn't two spellings and a cost"
 expect_refusal 'у ү 4294967296' "isn't two spellings and a cost"
 
