@@ -13,6 +13,8 @@
 7. My search ends, and never aborts the catalog over what I typed, what the teacher listed or what the index answered, unless memory runs out.
 8. After its first seek, my search asks for no prefix that can't match.
 9. If the catalog accepts my files, each word in them finds itself first, at 0, whatever spaces or tabs stand around it.
+10. If the catalog accepts my files, no search then fails over what's in them.
+11. A refusal's line number is the one that my editor shows.
 
 ## Other rules
 - A letter is one code point, compared as it's stored. Case isn't folded, and и followed by a combining breve is two letters, and not й.
@@ -34,5 +36,8 @@
 - An empty query is searched like any other, and finds the short words.
 - Every search for valid text starts by seeking the empty key, even if no suggestions were asked for.
 - If several ways of editing cost the same, only one of them is shown.
-- The catalog program reads UTF-8 files, whose lines end with LF, CR or both. It skips a byte order mark at the start of a line, and a line that has nothing else but spaces and tabs. It refuses a file that has a zero byte.
+- The catalog program reads UTF-8 files, whose lines end with LF, CR or both. It skips a byte order mark at the start of a line, and a line that has nothing else but spaces and tabs.
 - In the catalog's words, spaces and tabs at either end of a line aren't part of the word. They're letters inside a word, anywhere in a query, and for the library's other callers.
+- Before any search, the catalog refuses a file that has a zero byte, or a line that isn't UTF-8: `FILE, line 65, isn't UTF-8.` A refusal goes to standard error, with exit code 1 and no suggestions.
+- FILE is the name as it was given. Lines count from 1, skipped ones included. CR LF is one ending, and LF CR is two.
+- Only one fault is named, and the table is checked before the words. Within a file, a zero byte anywhere comes first, then the first line that isn't UTF-8, and then the table's other faults.

@@ -16,7 +16,8 @@
 static const nearword_Costs costs = {.insertion = 10, .deletion = 10, .replacement = 10};
 static const nearword_Limits limits = {.max_cost = 14, .max_suggestions = 3};
 
-typedef struct { char **at; size_t count; } Lines;
+// The lines point into `text`, which is the whole file's.
+typedef struct { char *text, **at; size_t count; } Lines;
 
 // The index: finds the first word at or after `key`, by binary search.
 static nearword_Answer seek(void *context, nearword_Str key) {
@@ -100,61 +101,109 @@ static _Noreturn void give_up(const char *what) {
 }
 
 // A byte order mark isn't part of the text. Joining files can leave one at the start of any line.
-static const char *without_mark(const char *line) {
+static char *without_mark(char *line) {
   static const char mark[] = "\xef\xbb\xbf";
   return strncmp(line, mark, strlen(mark)) == 0 ? line + strlen(mark) : line;
 }
 
 static const char blanks[] = " \t";
 
-// Returns the lines of a file that aren't blank. A line may end with LF, CR or both.
-static Lines read_lines(const char *path) {
+// Returns all of a file, or refuses it if it has a zero byte.
+static char *read_text(const char *path) {
   FILE *file = fopen(path, "r");
   if (!file) give_up(path);
 
-  Lines lines = {0};
   char *text = NULL;
-  size_t text_room = 0, room = 0;
-  ssize_t size;
-  while ((size = getline(&text, &text_room, file)) >= 0) {
-    if (memchr(text, 0, size)) {
-      fprintf(stderr, "%s has a zero byte. Save it as UTF-8 text.\n", path);
-      exit(1);
-    }
-
-    for (const char *line = strtok(text, "\r\n"); line; line = strtok(NULL, "\r\n")) {
-      line = without_mark(line);
-      if (!line[strspn(line, blanks)]) continue;
-      if (lines.count == room) lines.at = realloc(lines.at, (room = room * 2 + 16) * sizeof *lines.at);
-      if (!lines.at || !(lines.at[lines.count++] = strdup(line))) give_up(path);
-    }
+  size_t room = 0;
+  ssize_t size = getdelim(&text, &room, 0, file);
+  if (size > 0 && text[size - 1] == 0) {
+    fprintf(stderr, "%s has a zero byte. Save it as UTF-8 text.\n", path);
+    exit(1);
   }
 
   if (!feof(file)) give_up(path);
-  free(text);
   fclose(file);
+  if (size > 0) return text;
+
+  free(text);
+  if (!(text = strdup(""))) give_up(path);
+  return text;
+}
+
+// Returns the code point at `*text` and moves past it, or returns -1 if it isn't UTF-8. This has to be as
+// strict as nearword, and mbrtowc may accept numbers above U+10FFFF.
+static int32_t next_letter(const char **text) {
+  uint8_t first = *(*text)++;
+  if (first < 0x80) return first;
+  if (first < 0xc0 || first >= 0xf8) return -1;
+
+  int size = first < 0xe0 ? 2 : first < 0xf0 ? 3 : 4;
+  int32_t letter = first & (0x7f >> size);
+  for (int i = 1; i < size; i++) {
+    if ((**text & 0xc0) != 0x80) return -1;
+    letter = letter << 6 | (*(*text)++ & 0x3f);
+  }
+
+  static const int32_t least_of_size[] = {[2] = 0x80, [3] = 0x800, [4] = 0x10000};
+  bool is_surrogate = 0xd800 <= letter && letter <= 0xdfff;
+  return letter < least_of_size[size] || letter > 0x10ffff || is_surrogate ? -1 : letter;
+}
+
+// Refuses the file if this line isn't UTF-8.
+static void check_line(const char *path, size_t number, const char *line) {
+  while (*line) {
+    if (next_letter(&line) < 0) {
+      fprintf(stderr, "%s, line %zu, isn't UTF-8.\n", path, number);
+      exit(1);
+    }
+  }
+}
+
+// Cuts off the line at `*text`, and moves past its ending, which is LF, CR or CR LF.
+static char *next_line(char **text) {
+  char *line = *text, *end = line + strcspn(line, "\r\n");
+  *text = end;
+  if (**text == '\r') ++*text;
+  if (**text == '\n') ++*text;
+  *end = 0;
+  return line;
+}
+
+// Returns the lines of a file that aren't blank, or refuses it at its first bad one.
+static Lines read_lines(const char *path) {
+  Lines lines = {.text = read_text(path)};
+  char *rest = lines.text;
+  for (size_t number = 1, room = 0; *rest; number++) {
+    char *line = without_mark(next_line(&rest));
+    check_line(path, number, line);
+    if (!line[strspn(line, blanks)]) continue;
+    if (lines.count == room) lines.at = realloc(lines.at, (room = room * 2 + 16) * sizeof *lines.at);
+    if (!lines.at) give_up(path);
+    lines.at[lines.count++] = line;
+  }
+
   return lines;
 }
 
 static void free_lines(Lines *lines) {
-  for (size_t i = 0; i < lines->count; i++) free(lines->at[i]);
+  free(lines->text);
   free(lines->at);
 }
 
 static int compare_words(const void *a, const void *b) { return strcmp(*(char *const *)a, *(char *const *)b); }
 
-static void trim(char *line) {
-  const char *word = line + strspn(line, blanks);
+static char *trim(char *line) {
+  char *word = line + strspn(line, blanks);
   size_t size = strlen(word);
   while (size > 0 && strchr(blanks, word[size - 1])) size--;
-  memmove(line, word, size);
-  line[size] = 0;
+  word[size] = 0;
+  return word;
 }
 
 // Returns a file's words in the index's order, without the spaces and tabs around them.
 static Lines read_words(const char *path) {
   Lines words = read_lines(path);
-  for (size_t i = 0; i < words.count; i++) trim(words.at[i]);
+  for (size_t i = 0; i < words.count; i++) words.at[i] = trim(words.at[i]);
   if (words.count > 0) qsort(words.at, words.count, sizeof *words.at, compare_words);
   return words;
 }
