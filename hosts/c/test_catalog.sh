@@ -212,6 +212,38 @@ printf 'о ө 2\n  \n' > "$scratch/table"
 printf '%s\n' ном '  ном (0)' а '  nothing is near' 'ном ' '  ном (10)' |
   expect_words "$scratch/words" "$scratch/table" ном а 'ном '
 
+mark='\357\273\277'
+no_break='\302\240'
+zero_width='\342\200\213'
+
+# Any number of marks is skipped at the start of a line.
+printf "$mark${mark}о ө 2\n" > "$scratch/table"
+expect_words "$here/words.txt" "$scratch/table" овол <<END
+овол
+  өвөл (4)
+  өвөө (14)
+END
+
+# Takes what a file holds, and the line and the character that it's refused for, as words or as a table.
+expect_unseen() {
+  printf "$1" > "$scratch/damaged"
+  echo "$scratch/damaged, line $2, has a character that can't be seen ($3)." > "$scratch/refusal"
+  expect 1 "$scratch/damaged" "$here/keyboard.txt" овол < "$scratch/refusal"
+  expect 1 "$here/words.txt" "$scratch/damaged" овол < "$scratch/refusal"
+}
+
+expect_unseen "у ү 2\nо ө$no_break 2\n" 2 U+00A0
+expect_unseen "${mark}ном${mark}хол\n" 1 U+FEFF
+expect_unseen "аав\r\n\r\nах\r \nном$zero_width$no_break\n\355" 5 U+200B
+expect_unseen "$mark ${mark}ном\n" 1 U+FEFF
+expect_unseen "ном\n\r$no_break" 3 U+00A0
+
+# In a query, each is a letter.
+for unseen in "$mark" "$no_break" "$zero_width"; do
+  query=$(printf "${unseen}цэцэг")
+  printf '%s\n' "$query" '  цэцэг (10)' | expect_words "$here/words.txt" "$here/keyboard.txt" "$query"
+done
+
 # Copies its input's lines, with $1 before the first and $2 between them, and $3 after the last.
 save_as() {
   before=$1
@@ -225,7 +257,6 @@ save_as() {
 
 # However the files were saved, every word and every substitution in them is used. The queries are
 # each word, and each word as it's typed without Ө and Ү, in the ways that the table allows for.
-mark='\357\273\277'
 queries=$(sed 'p; h; s/ө/о/g; s/ү/у/g; p; g; s/ө/у/g; s/ү/v/g' "$here/words.txt")
 "$catalog" "$here/words.txt" "$here/keyboard.txt" $queries > "$scratch/plain"
 for word in $(cat "$here/words.txt"); do grep -qx "  $word (0)" "$scratch/plain"; done
