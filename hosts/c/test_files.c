@@ -23,7 +23,7 @@ enum { MAX_LINES = 12, LINE_ROOM = 128 };
 
 #define MARK "\uFEFF"
 
-static const char *const marks[] = {"", "", MARK};
+static const char *const marks[] = {"", "", "", MARK, MARK MARK, MARK MARK MARK};
 static const char *const gaps[] = {"", "", "", " ", "\t", "  ", " \t ", "\t\t "};
 static const char *const endings[] = {"\n", "\r\n", "\r"};
 
@@ -33,6 +33,10 @@ static const char *const letters[] = {
 };
 
 static const char *const bad_bytes[] = {"\xed\xee\xec", "\xd0", "\xa0", "\xef\xbb", "\xf0\x9f\x98", "\xff\xfe"};
+
+typedef struct { const char *bytes, *name; } Unseen;
+
+static const Unseen unseen[] = {{MARK, "U+FEFF"}, {"\u00A0", "U+00A0"}, {"\u200B", "U+200B"}};
 
 typedef struct {
   const char *marks, *before, *after, *ending;
@@ -80,6 +84,13 @@ static void draw(File *file, void draw_text(Line *)) {
   }
 }
 
+// A line's text, without any marks that landed at the very start of the line.
+static const char *text_of(const Line *line) {
+  const char *text = line->text;
+  while (!*line->before && strstr(text, MARK) == text) text += strlen(MARK);
+  return text;
+}
+
 static void save(const File *file) {
   FILE *saved = fopen(file->path, "w");
   EXPECT(saved);
@@ -97,7 +108,7 @@ static void save_tidily(const File *file) {
   FILE *saved = fopen(file->path, "w");
   EXPECT(saved);
   for (const Line *line = file->lines; line < file->lines + file->count; line++) {
-    if (*line->text) fprintf(saved, "%s\n", line->text);
+    if (*text_of(line)) fprintf(saved, "%s\n", text_of(line));
   }
 
   EXPECT(fclose(saved) == 0);
@@ -123,7 +134,7 @@ static void expect_accepted(void) {
   // The empty query would find a stray space, and a typed letter shows whether its entry is used.
   char queries[1 << 12] = "''";
   for (size_t at = 0; at < table.count; at++) APPEND(queries, " %c", typed_letter(at));
-  for (size_t at = 0; at < words.count; at++) APPEND(queries, " '%s'", words.lines[at].text);
+  for (size_t at = 0; at < words.count; at++) APPEND(queries, " '%s'", text_of(&words.lines[at]));
 
   save_tidily(&words);
   save_tidily(&table);
@@ -135,7 +146,7 @@ static void expect_accepted(void) {
   EXPECT(tidy.code == 0 && pasted.code == 0);
   EXPECT(strcmp(pasted.printed, tidy.printed) == 0);
   for (size_t at = 0; at < words.count; at++) {
-    const char *word = words.lines[at].text;
+    const char *word = text_of(&words.lines[at]);
     char finds_itself[3 * LINE_ROOM] = "";
     APPEND(finds_itself, "\n%s\n  %s (0)\n", word, word);
     EXPECT(!*word || strstr(pasted.printed, finds_itself));
@@ -163,6 +174,7 @@ static void spoil(File *file) {
   for (Line *line = file->lines; line < file->lines + file->count; line++) {
     if (below(5)) continue;
     if ((line->is_bad_entry = file == &table && !below(3))) strcpy(line->text, "у у 2");
+    for (size_t left = below(3); left > 0; left--) insert(line, ONE_OF(unseen).bytes);
     if ((line->has_bad_bytes = !below(3))) insert(line, ONE_OF(bad_bytes));
     line->has_zero = !below(10);
   }
@@ -181,6 +193,16 @@ static void expect_refusal(const char *format, ...) {
   EXPECT(!*run("ном 2> /dev/null").printed);
 }
 
+static const Unseen *first_unseen(const char *text) {
+  for (; *text; text++) {
+    for (const Unseen *one = unseen; one < unseen + COUNT(unseen); one++) {
+      if (strstr(text, one->bytes) == text) return one;
+    }
+  }
+
+  return NULL;
+}
+
 // Expects a refusal for the fault that ranks first in this file, or returns false if it has none.
 static bool expect_first_fault(const File *file) {
   for (size_t at = 0; at < file->count; at++) {
@@ -195,11 +217,17 @@ static bool expect_first_fault(const File *file) {
       expect_refusal("%s, line %zu, isn't UTF-8.\n", file->path, at + 1);
       return true;
     }
+
+    const Unseen *first = first_unseen(text_of(line));
+    if (first) {
+      expect_refusal("%s, line %zu, has a character that can't be seen (%s).\n", file->path, at + 1, first->name);
+      return true;
+    }
   }
 
   for (const Line *line = file->lines; line < file->lines + file->count; line++) {
     if (!line->is_bad_entry) continue;
-    expect_refusal("The table's line \"%s%s%s\" has one letter twice.\n", line->before, line->text, line->after);
+    expect_refusal("The table's line \"%s%s%s\" has one letter twice.\n", line->before, text_of(line), line->after);
     return true;
   }
 
@@ -267,7 +295,7 @@ static void test_every_letter(void) {
   FILE *saved = fopen(words.path, "w");
   EXPECT(saved);
   for (unsigned letter = 1; letter <= 0x10ffff; letter++) {
-    if (0xd800 <= letter && letter <= 0xdfff) continue;
+    if ((0xd800 <= letter && letter <= 0xdfff) || letter == 0xa0 || letter == 0x200b) continue;
     EXPECT(fprintf(saved, "%lc\n", letter) > 0);
   }
 
