@@ -36,8 +36,9 @@
 - An empty query is searched like any other, and finds the short words.
 - Every search for valid text starts by seeking the empty key, even if no suggestions were asked for.
 - If several ways of editing cost the same, only one of them is shown.
-- The catalog program reads UTF-8 files, whose lines end with LF, CR or both. It skips a byte order mark at the start of a line, and a line that has nothing else but spaces and tabs.
+- The catalog program reads UTF-8 files, whose lines end with LF, CR or both. It skips any number of byte order marks at the very start of a line, and a line that has nothing else but spaces and tabs.
 - In the catalog's words, spaces and tabs at either end of a line aren't part of the word. They're letters inside a word, anywhere in a query, and for the library's other callers.
 - Before any search, the catalog refuses a file that has a zero byte, or a line that isn't UTF-8: `FILE, line 65, isn't UTF-8.` A refusal goes to standard error, with exit code 1 and no suggestions.
+- It also refuses a file that has any other mark (U+FEFF), even after just a space, or a no-break space (U+00A0) or a zero-width space (U+200B). It names the line's first: `FILE, line 2, has a character that can't be seen (U+00A0).` In a query, and for other callers, these are letters.
 - FILE is the name as it was given. Lines count from 1, skipped ones included. CR LF is one ending, and LF CR is two.
-- Only one fault is named, and the table is checked before the words. Within a file, a zero byte anywhere comes first, then the first line that isn't UTF-8, and then the table's other faults.
+- Only one fault is named, and the table is checked before the words. Within a file, a zero byte anywhere comes first, then the first line that isn't UTF-8 or has an unseen character, and then the table's other faults. Bad UTF-8 wins if that line has both.

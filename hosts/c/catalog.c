@@ -100,10 +100,11 @@ static _Noreturn void give_up(const char *what) {
   exit(1);
 }
 
-// A byte order mark isn't part of the text. Joining files can leave one at the start of any line.
-static char *without_mark(char *line) {
+// A byte order mark isn't part of the text. Joining files can leave several at the start of any line.
+static char *without_marks(char *line) {
   static const char mark[] = "\xef\xbb\xbf";
-  return strncmp(line, mark, strlen(mark)) == 0 ? line + strlen(mark) : line;
+  while (strncmp(line, mark, strlen(mark)) == 0) line += strlen(mark);
+  return line;
 }
 
 static const char blanks[] = " \t";
@@ -149,13 +150,25 @@ static int32_t next_letter(const char **text) {
   return letter < least_of_size[size] || letter > 0x10ffff || is_surrogate ? -1 : letter;
 }
 
-// Refuses the file if this line isn't UTF-8.
+// A byte order mark, a no-break space or a zero-width space.
+static bool is_unseen(int32_t letter) { return letter == 0xfeff || letter == 0x00a0 || letter == 0x200b; }
+
+// Refuses the file if this line isn't UTF-8, or else if it has a character that can't be seen.
 static void check_line(const char *path, size_t number, const char *line) {
+  int32_t first_unseen = 0;
   while (*line) {
-    if (next_letter(&line) < 0) {
+    int32_t letter = next_letter(&line);
+    if (letter < 0) {
       fprintf(stderr, "%s, line %zu, isn't UTF-8.\n", path, number);
       exit(1);
     }
+
+    if (!first_unseen && is_unseen(letter)) first_unseen = letter;
+  }
+
+  if (first_unseen) {
+    fprintf(stderr, "%s, line %zu, has a character that can't be seen (U+%04" PRIX32 ").\n", path, number, first_unseen);
+    exit(1);
   }
 }
 
@@ -174,7 +187,7 @@ static Lines read_lines(const char *path) {
   Lines lines = {.text = read_text(path)};
   char *rest = lines.text;
   for (size_t number = 1, room = 0; *rest; number++) {
-    char *line = without_mark(next_line(&rest));
+    char *line = without_marks(next_line(&rest));
     check_line(path, number, line);
     if (!line[strspn(line, blanks)]) continue;
     if (lines.count == room) lines.at = realloc(lines.at, (room = room * 2 + 16) * sizeof *lines.at);
