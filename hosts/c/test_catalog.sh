@@ -16,6 +16,13 @@ expect() {
   [ "$code" = "$wanted" ] || { echo "$*: exited with $code, and not $wanted"; exit 1; }
 }
 
+# Is like `expect 0`, but leaves out the edits.
+expect_words() {
+  "$catalog" "$@" > "$scratch/printed" 2>&1 || { cat "$scratch/printed"; echo "$*: failed"; exit 1; }
+  grep -v '^    letter ' "$scratch/printed" > "$scratch/suggested"
+  diff -u - "$scratch/suggested"
+}
+
 expect 0 "$here/words.txt" "$here/keyboard.txt" овол уул сургуль хvvхэдэ компьютер <<END
 овол
   өвөл (4)
@@ -137,6 +144,15 @@ tsetseg
     letter 7: g -> г, from the table (0)
 END
 
+# The Latin table also serves a pupil who types Cyrillic without Ө and Ү.
+expect_words "$here/words.txt" "$here/latin.txt" овол хуухэд <<END
+овол
+  өвөл (4)
+  өвөө (14)
+хуухэд
+  хүүхэд (4)
+END
+
 for letter in а б в г д е ё ж з и й к л м н о ө п р с т у ү ф х ц ч ш щ ъ ы ь э ю я; do
   LC_ALL=C grep -q "^[a-z]* $letter [0-9]*$" "$here/latin.txt" || { echo "latin.txt can't spell $letter"; exit 1; }
 done
@@ -186,13 +202,6 @@ printf 'ном\000ын\n' > "$scratch/words"
 expect 1 "$scratch/words" "$here/keyboard.txt" ном <<END
 $scratch/words has a zero byte. Save it as UTF-8 text.
 END
-
-# Is like `expect 0`, but leaves out the edits.
-expect_words() {
-  "$catalog" "$@" > "$scratch/printed" 2>&1 || { cat "$scratch/printed"; echo "$*: failed"; exit 1; }
-  grep -v '^    letter ' "$scratch/printed" > "$scratch/suggested"
-  diff -u - "$scratch/suggested"
-}
 
 # Spaces and tabs around a word aren't part of it, but a space inside one is a letter.
 printf 'нам\nном \n\t өглөө\t \r\nулаан баатар\n' > "$scratch/words"
