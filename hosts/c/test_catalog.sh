@@ -153,6 +153,10 @@ expect_words "$here/words.txt" "$here/latin.txt" овол хуухэд <<END
   хүүхэд (4)
 END
 
+while read -r entry; do
+  grep -qxF "$entry" "$here/latin.txt" || { echo "latin.txt lacks $entry"; exit 1; }
+done < "$here/keyboard.txt"
+
 for letter in а б в г д е ё ж з и й к л м н о ө п р с т у ү ф х ц ч ш щ ъ ы ь э ю я; do
   LC_ALL=C grep -q "^[a-z]* $letter [0-9]*$" "$here/latin.txt" || { echo "latin.txt can't spell $letter"; exit 1; }
 done
