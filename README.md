@@ -18,7 +18,7 @@ out/catalog hosts/c/words.txt hosts/c/keyboard.txt уул
     letter 3: л -> р (10)
 ```
 
-Each line of a table has what's typed, what's meant and a cost, as in `kh х 0`. Either side may have up to four letters, and the cost may be 0. hosts/c/latin.txt is a table for Latin keyboards, with a spelling for each of the 35 Mongolian letters. The usual spellings are free, so tsetseg finds цэцэг at 0, and a word of any length has room for a slip.
+Each line of a table has what's typed, what's meant and a cost, as in `kh х 0`. Either side may have up to four letters, and the cost may be 0. hosts/c/latin.txt is a table for Latin keyboards, with a spelling for each of the 35 Mongolian letters. It has all of keyboard.txt's entries too, so овол still finds өвөл. The usual spellings are free, so tsetseg finds цэцэг at 0, and a word of any length has room for a slip.
 ```sh
 out/catalog hosts/c/words.txt hosts/c/latin.txt devtr oglo
 ```

@@ -59,3 +59,6 @@ m мь 1
 n нь 1
 r рь 1
 v вь 1
+о ө 2
+у ү 2
+у ө 4
