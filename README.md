@@ -18,7 +18,7 @@ out/catalog hosts/c/words.txt hosts/c/keyboard.txt уул
     letter 3: л -> р (10)
 ```
 
-Each line of a table has what's typed, what's meant and a cost, as in `kh х 0`. Either side may have up to four letters, and the cost may be 0. hosts/c/latin.txt is a table for Latin keyboards, with a spelling for each of the 35 Mongolian letters. It has all of keyboard.txt's entries too, so овол still finds өвөл. The usual spellings are free, so tsetseg finds цэцэг at 0, and a word of any length has room for a slip.
+Each line of a table has what's typed, what's meant and a cost, as in `kh х 0`. Either side may have up to four letters, and the cost may be 0. hosts/c/latin.txt is a table for Latin keyboards, with a spelling for each of the 35 Mongolian letters. It has all of keyboard.txt's entries too, so овол still finds өвөл. The usual spellings are free, so tsetseg finds цэцэг at 0.
 ```sh
 out/catalog hosts/c/words.txt hosts/c/latin.txt devtr oglo
 ```
@@ -38,6 +38,11 @@ oglo
     letter 3: l -> л, from the table (0)
     letter 4: o -> өө, from the table (2)
 ```
+
+The catalog's highest cost is 14, and an ordinary edit costs 10. That leaves room for one such edit, but not for every slip:
+- **A swap is two edits,** so mognol doesn't find монгол.
+- **A slip inside a longer entry spoils it,** so tdetseg doesn't find цэцэг, and sjuvuu doesn't find шувуу.
+- **Spellings that aren't free use up the room.** Each o for ө costs 1, so өнөөдрийнхөө costs 5 from onoodriinkhoo. From onoodiinkhoo it would cost 15, and isn't found.
 
 ## Call it
 out/nearword.h documents each type and error. This program prints `өвөл costs 4, in 2 edits`.

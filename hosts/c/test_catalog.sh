@@ -111,7 +111,7 @@ expect_first surguuli сургууль
 expect_first surguul сургууль
 expect_first oglo өглөө
 
-# The usual spellings are free, which leaves room for a slip.
+# The usual spellings are free, which leaves room for one ordinary edit.
 expect 0 "$here/words.txt" "$here/latin.txt" mongl devtr tsetseg <<END
 mongl
   монгол (10)
@@ -142,6 +142,19 @@ tsetseg
     letter 4: ts -> ц, from the table (0)
     letter 6: e -> э, from the table (0)
     letter 7: g -> г, from the table (0)
+END
+
+# There's no room for a swap, for a slip inside a longer entry, or for one beside five spellings that cost 1.
+for query in mognol tdetseg sjuvuu; do
+  printf '%s\n' "$query" '  nothing is near' | expect 0 "$here/words.txt" "$here/latin.txt" "$query"
+done
+
+echo өнөөдрийнхөө > "$scratch/words"
+expect_words "$scratch/words" "$here/latin.txt" onoodriinkhoo onoodiinkhoo <<END
+onoodriinkhoo
+  өнөөдрийнхөө (5)
+onoodiinkhoo
+  nothing is near
 END
 
 # The Latin table also serves a pupil who types Cyrillic without Ө and Ү.
