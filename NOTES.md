@@ -1,11 +1,8 @@
 # Notes
 
-## Open questions
-- Should an exact match still come first when a free entry ties with it? With `ө о 0`, the query хөл finds both хол and хөл at 0, and хол is earlier in the index. The ticket on free entries puts words that cost the same in the index's order, and SPEC.md and rule 2 put an exact match first. I kept rule 2, so хөл comes first, and is the one that's kept if there's room for only one. Every other tie is in the index's order.
-
 ## Rules that must always hold
 1. With any table, I get exactly the suggestions that checking every word would give, each at its least cost. A leap never passes a word that I should have seen, even one that only a longer or a free entry brings within my limit.
-2. If what I typed is in the index, it comes first, even if free entries make an earlier word cost 0 too.
+2. If what I typed is in the index, it comes first, even if free entries make an earlier word cost 0 too, and even if there's room for only one.
 3. A word costs the least that any edits from my query to it cost, at the teacher's prices, longer and free entries included.
 4. The edits that I'm shown, free ones included, turn my query into the word, and add up to its cost.
 5. An edit is of whole letters, however many bytes they take, and each from the table is one that the teacher listed.

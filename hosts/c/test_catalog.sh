@@ -97,6 +97,14 @@ khавар
     letter 2: ө -> о, from the table (0)
 END
 
+printf 'ө о 0\n' > "$scratch/table"
+expect_words "$here/words.txt" "$scratch/table" хөл <<END
+хөл
+  хөл (0)
+  хол (0)
+  гол (10)
+END
+
 # Takes a query in Latin letters, and the word that the Latin table should put first.
 expect_first() {
   "$catalog" "$here/words.txt" "$here/latin.txt" "$1" > "$scratch/printed"
