@@ -44,6 +44,17 @@ The catalog's highest cost is 14, and an ordinary edit costs 10. That leaves roo
 - **A slip inside a longer entry spoils it,** so tdetseg doesn't find цэцэг, and sjuvuu doesn't find шувуу.
 - **Spellings that aren't free use up the room.** Each o for ө costs 1, so өнөөдрийнхөө costs 5 from onoodriinkhoo. From onoodiinkhoo it would cost 15, and isn't found.
 
+### The catalog's files
+Save the words and the table as UTF-8, with one word or entry on each line. Spaces and tabs around a word aren't part of it, but a space inside one is a letter. Blank lines are skipped, and so are byte order marks at the very start of a line.
+
+Before it searches, the catalog refuses a file that has a zero byte, a line that isn't UTF-8, or a character that can't be seen. It names one fault, and exits with 1:
+```text
+words.txt, line 2, has a character that can't be seen (U+00A0).
+```
+**Only three such characters are looked for:** a byte order mark (U+FEFF), a no-break space (U+00A0) and a zero-width space (U+200B). Any other, such as a soft hyphen, is taken as a letter, with no warning.
+
+These rules are just for the catalog's files. In a query, and for the library's other callers, a space or an unseen character is a letter.
+
 ## Call it
 out/nearword.h documents each type and error. This program prints `өвөл costs 4, in 2 edits`.
 ```c
@@ -149,7 +160,8 @@ These hold for any query, prices and limits, with longer or free entries or with
 - What C sees: each edit's kind, position, letters and cost, in letters of one to four bytes, and the errors. Also which fault is named, if an entry has several.
 - That an exact match has no edits, even where free entries lead to it too.
 - That a caller from before there were longer or free entries still builds, and gets the same answers.
-- The catalog program, searches in several threads, a search inside `seek`, and a comparison with checking each of 900,000 words.
+- The catalog program. That includes that each word of a file that it accepts finds itself first, that no search fails over such a file, and that a refusal names the right line.
+- Searches in several threads, a search inside `seek`, and a comparison with checking each of 900,000 words.
 - How many seeks a search of that index takes, and that the Latin table finds its words.
 
 `stet test --scripts` runs those. After a change to a claim, also run slow/release.sh, since a release can refuse what `stet prove` accepts.
