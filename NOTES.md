@@ -1,17 +1,14 @@
 # Notes
 
 ## Rules that must always hold
-1. With any table, I get exactly the suggestions that checking every word would give, each at its least cost. A leap never passes a word that I should have seen, even one that only a longer or a free entry brings within my limit.
+1. With any table, I get exactly the suggestions that checking every word would give, each at the least that any edits from my query to it cost. A leap never passes a word that I should have seen, even one that only a longer or a free entry brings within my limit.
 2. If what I typed is in the index, it comes first, even if free entries make an earlier word cost 0 too, and even if there's room for only one.
-3. A word costs the least that any edits from my query to it cost, at the teacher's prices, longer and free entries included.
-4. The edits that I'm shown, free ones included, turn my query into the word, and add up to its cost.
-5. An edit is of whole letters, however many bytes they take, and each from the table is one that the teacher listed.
-6. If the index answers out of order, I get an error, and no suggestions.
-7. My search ends, and never aborts the catalog over what I typed, what the teacher listed or what the index answered, unless memory runs out.
-8. After its first seek, my search asks for no prefix that can't match.
-9. If the catalog accepts my files, each word in them finds itself first, at 0, whatever spaces or tabs stand around it.
-10. If the catalog accepts my files, no search then fails over what's in them.
-11. A refusal's line number is the one that my editor shows.
+3. The edits that I'm shown, free ones included, turn my query into the word, and add up to its cost. Each is of whole letters, however many bytes they take, and each from the table is one that the teacher listed.
+4. If the index answers out of order, I get an error, and no suggestions.
+5. My search ends, and never aborts the catalog over what I typed, what the teacher listed or what the index answered, unless memory runs out.
+6. After its first seek, my search asks for no prefix that can't match.
+7. If the catalog accepts my files, no search then fails over what's in them, and each word in them finds itself first, at 0, whatever spaces or tabs stand around it.
+8. A refusal's line number is the one that my editor shows.
 
 ## Other rules
 - A letter is one code point, compared as it's stored. Case isn't folded, and и followed by a combining breve is two letters, and not й.
