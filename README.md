@@ -174,7 +174,9 @@ These hold for any query, prices and limits, with longer or free entries or with
 | src/prices.stet | The costs of edits, and the teacher's table |
 | src/closest.stet | The loop that seeks, weighs and leaps |
 | src/index.stet | The checks on what the index answers |
-| src/distance.stet, src/trail.stet | A word's cost, a row at a time, and where to leap next |
+| src/distance.stet | A word's cost, a row at a time |
+| src/dead_ends.stet | Which prefixes can't match, and the next letter that can |
+| src/trail.stet | The rows that are kept from word to word, and the key to leap to |
 | src/shortlist.stet, src/edits.stet | The closest few words, and the edits behind them |
 | src/model.tests | The slow, plain search that the tests compare with |
 | hosts/c/ | The catalog program, its sample words and tables, and the tests in C |

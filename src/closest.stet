@@ -1,6 +1,7 @@
 // The search itself, which seeks a word, weighs it, and leaps to the next key that could match.
 
-import ./distance { agree, distance, is_dead_end, the_query_is_free }
+import ./dead_ends { is_dead_end }
+import ./distance { agree, distance, the_query_is_free }
 import ./index {
   Answer, SearchError, all_answers_are_usable, ask, index_gave, index_may_have, is_text, letters_of,
 }

@@ -1,9 +1,8 @@
 // Follows the search from word to word. Neighbors in a sorted index share a prefix, so the rows for
 // that prefix are kept, and only the rest are worked out.
 
-import ./distance as cost_table {
-  Cell, Limit, Row, agree, distance, is_between, is_dead_end, are_rows_for, next_letter, too_far,
-}
+import ./dead_ends { dead_end_is_too_far, is_between, is_dead_end, next_letter }
+import ./distance { Cell, Limit, Row, agree, are_rows_for, distance, too_far }
 import ./prices { Prices }
 
 part proofs/trail
@@ -46,7 +45,7 @@ pub fn Trail.move_to(edit self, prices: Prices, word: [Char], limit: Limit) -> C
 
     if @rows[depth].is_empty()
         and next_letter(@rows, prices, @query, @letters, '\0', limit) is none {
-      proof cost_table.dead_end_is_too_far(prices, @query, word, depth + 1, limit)
+      proof dead_end_is_too_far(prices, @query, word, depth + 1, limit)
       return too_far
     }
 

@@ -49,7 +49,7 @@ proof fn branch_is_too_far(
   claim distance(prices, trail.query, other) > limit
 
   depth = min(fork(word, other), trail.letters.size)
-  cost_table.dead_end_is_too_far(prices, trail.query, other, depth + 1, limit)
+  dead_end_is_too_far(prices, trail.query, other, depth + 1, limit)
 }
 
 proof fn end_is_safe(trail: Trail, prices: Prices, word: [Char], limit: Limit) {
