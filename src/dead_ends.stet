@@ -74,6 +74,9 @@ pub spec fn is_under_way(
       <= limit
 }
 
+// No word has a zero, so this is below every letter that could come next.
+pub const below_all_letters = '\0'
+
 pub spec fn is_between(low: Char, letter: Char, high: Char?) -> Bool {
   low < letter and if high is some(end) { letter < end }
 }
@@ -99,6 +102,8 @@ pub inline fn next_letter(
 
   row = rows[prefix.size]
   single = next_single(row, prices, query, passed, limit)
+
+  // This is only for speed. A table with no longer entries needn't pay for a lookup in each column.
   respelled = if prices.respellings.is_empty() {
     none
   } else {

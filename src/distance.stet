@@ -200,6 +200,7 @@ inline fn cell_after(
     cost = min(cost, before + prices.of_typing(typed, meant))
   }
 
+  // This is only for speed. A table with no longer entries needn't pay for a lookup in each cell.
   if prices.respellings.is_empty() { return cost }
 
   spec ordinary = cost
@@ -241,6 +242,9 @@ pub fn reach(rows: [Row], prices: Prices) -> (Size, Int) {
 
   above = rows[rows.size - 1]
   var first = above.first, last = above.first + above.cells.size
+
+  // Only a longer entry can come from an earlier row, or cross several columns. Without any, a
+  // wider reach would just add cells that are over the limit.
   if prices.respellings.is_empty() { return (first, last) }
 
   start = max(0, rows.size - longest_side)

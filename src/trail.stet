@@ -1,7 +1,7 @@
 // Follows the search from word to word. Neighbors in a sorted index share a prefix, so the rows for
 // that prefix are kept, and only the rest are worked out.
 
-import ./dead_ends { dead_end_is_too_far, is_between, is_dead_end, next_letter }
+import ./dead_ends { below_all_letters, dead_end_is_too_far, is_between, is_dead_end, next_letter }
 import ./distance { Cell, Limit, Row, agree, are_rows_for, distance, too_far }
 import ./prices { Prices }
 
@@ -43,8 +43,11 @@ pub fn Trail.move_to(edit self, prices: Prices, word: [Char], limit: Limit) -> C
     // The trail has got this far along the word.
     invariant depth <= word.size and @letters == word[..depth] and @is_right(prices, limit)
 
+    // An empty row isn't enough to give up on the word, since a longer entry that began in an
+    // earlier row may jump over it. So this asks whether any letter at all can come next. It only
+    // asks at an empty row, to keep that work out of the usual step.
     if @rows[depth].is_empty()
-        and next_letter(@rows, prices, @query, @letters, '\0', limit) is none {
+        and next_letter(@rows, prices, @query, @letters, below_all_letters, limit) is none {
       proof dead_end_is_too_far(prices, @query, word, depth + 1, limit)
       return too_far
     }
@@ -78,8 +81,8 @@ pub fn Trail.leap(self, prices: Prices, word: [Char], limit: Limit) -> List<Char
     // No longer prefix of the word has a higher letter left to try.
     invariant every deeper in depth..@rows.size { @is_closed(deeper, prices, word, none, limit) }
 
-    // Any letter may follow the whole word, and every letter is above 0.
-    passed = if depth < word.size { word[depth] } else { '\0' }
+    // Any letter may follow the whole word.
+    passed = if depth < word.size { word[depth] } else { below_all_letters }
     if next_letter(@rows[..depth + 1], prices, @query, word[..depth], passed, limit)
         is some(letter) {
       proof leap_is_safe(self, prices, word, depth, letter, limit)

@@ -11,7 +11,7 @@ spec fn Trail.is_closed(
   limit: Int,
 ) -> Bool {
   0 <= depth <= word.size and every letter: Char {
-    if is_between(word.get(depth) else '\0', letter, high) {
+    if is_between(word.get(depth) else below_all_letters, letter, high) {
       is_dead_end(prices, @query, word[..depth] + [letter], limit)
     }
   }
