@@ -5,9 +5,7 @@
 #include <stdlib.h>
 #include <string.h>
 #include "nearword.h"
-
-#define EXPECT(condition) \
-  ((condition) ? (void)0 : (printf("FAILED at line %d, in round %d: %s\n", __LINE__, round_number, #condition), exit(1)))
+#include "testing.h"
 
 enum { ROUNDS = 20000, LETTERS = 10, MAX_LETTERS = 5, MAX_WORDS = 40, MAX_ENTRIES = 12, KINDS = 4 };
 
@@ -30,15 +28,8 @@ typedef struct {
   char answer[4 * MAX_LETTERS + 1];
 } Catalog;
 
-static int round_number;
-
 // How many edits of each kind were checked, by the size of their letter.
 static size_t checked[KINDS][4];
-
-static uint32_t below(uint32_t end) {
-  static unsigned seed = 1;
-  return rand_r(&seed) % end;
-}
 
 static Word random_word(void) {
   Word word = {.size = below(MAX_LETTERS + 1)};
@@ -91,14 +82,11 @@ static nearword_Answer seek(void *context, nearword_Str key) {
   EXPECT(key.size == 0 || !memchr(key.data, 0, key.size));
   for (size_t i = 0; i < catalog->word_count; i++) {
     if (strncmp(catalog->words[i].text, key.data, key.size) < 0) continue;
-    char *word = strcpy(catalog->answer, catalog->words[i].text);
-    return (nearword_Answer){.kind = nearword_Answer_word, .word = {(uint8_t *)word, strlen(word), 0}};
+    return answer_with(strcpy(catalog->answer, catalog->words[i].text));
   }
 
   return (nearword_Answer){.kind = nearword_Answer_end};
 }
-
-static uint64_t least(uint64_t a, uint64_t b) { return a < b ? a : b; }
 
 static uint64_t plain_cost(const Catalog *catalog, const Word *query, const Word *word) {
   nearword_Costs costs = catalog->costs;
@@ -168,7 +156,7 @@ static void expect_closest(const Catalog *catalog, const Word *query, nearword_L
     EXPECT(rank < found.size);
     const nearword_Suggestion *one = &found.data[rank];
     const Word *word = &catalog->words[best];
-    EXPECT(one->word.size == strlen(word->text) && memcmp(one->word.data, word->text, one->word.size) == 0);
+    EXPECT(is_text(one->word, word->text));
     EXPECT(one->cost == costs[best]);
     expect_edits(catalog, query, word, one);
     costs[best] = UINT64_MAX;
@@ -197,7 +185,7 @@ static void run_round(void) {
 }
 
 int main(void) {
-  for (round_number = 0; round_number < ROUNDS; round_number++) run_round();
+  run_rounds(ROUNDS, run_round);
 
   // The rounds met each kind of edit, with letters of each size.
   for (int kind = 0; kind < KINDS; kind++) {

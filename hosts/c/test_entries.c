@@ -10,8 +10,7 @@
 #include <time.h>
 #include <wchar.h>
 #include "nearword.h"
-
-#define EXPECT(condition) ((condition) ? (void)0 : (printf("FAILED at line %d: %s\n", __LINE__, #condition), exit(1)))
+#include "testing.h"
 
 enum { MAX_SIDE = 4, MAX_LETTERS = 12, MAX_TYPED = MAX_SIDE * MAX_LETTERS, MAX_LINES = 100, WORD_ROOM = 25 };
 enum { CHECKED_QUERIES = 3 };
@@ -29,11 +28,6 @@ static size_t checked[MAX_SIDE + 1][MAX_SIDE + 1];
 
 // How many free edits were checked, and how many exact matches that an earlier word tied with.
 static size_t free_edits, exact_ties;
-
-static uint32_t below(uint32_t end) {
-  static unsigned seed = 1;
-  return rand_r(&seed) % end;
-}
 
 static nearword_U32Slice side_of(const wchar_t *letters) {
   return (nearword_U32Slice){(const uint32_t *)letters, wcslen(letters)};
@@ -69,7 +63,7 @@ static nearword_Answer seek(void *context, nearword_Str key) {
   }
 
   if (low == word_count) return (nearword_Answer){.kind = nearword_Answer_end};
-  return (nearword_Answer){.kind = nearword_Answer_word, .word = {(uint8_t *)words[low], strlen(words[low]), 0}};
+  return answer_with(words[low]);
 }
 
 static nearword_SuggestionList search(const nearword_Prices *prices, const wchar_t *query, nearword_Limits limits) {
@@ -93,8 +87,6 @@ static const Line *listed(const wchar_t *typed, const wchar_t *meant) {
 
   return NULL;
 }
-
-static uint64_t least(uint64_t a, uint64_t b) { return a < b ? a : b; }
 
 // Returns what each word of the index costs. A cell is for what's left of the query and the word.
 static uint64_t *plain_costs(const wchar_t *query) {
@@ -206,7 +198,7 @@ static void expect_closest(const wchar_t *query, nearword_Limits limits, nearwor
 
     EXPECT(rank < found.size);
     const nearword_Suggestion *one = &found.data[rank];
-    EXPECT(one->word.size == strlen(words[best]) && !memcmp(one->word.data, words[best], one->word.size));
+    EXPECT(is_text(one->word, words[best]));
     EXPECT(one->cost == plain[best]);
     expect_edits(query, words[best], one);
     plain[best] = UINT64_MAX;
@@ -267,7 +259,7 @@ static void run_round(void) {
 }
 
 static void test_small_catalogs(void) {
-  for (int round = 0; round < 20000; round++) run_round();
+  run_rounds(20000, run_round);
   EXPECT(free_edits >= 1000 && exact_ties >= 20);
   for (int typed = 1; typed <= MAX_SIDE; typed++) {
     for (int meant = 1; meant <= MAX_SIDE; meant++) {
@@ -375,11 +367,7 @@ static Outcome test_pupils(const nearword_Prices *prices, uint32_t max_cost, boo
     ticks += clock() - start;
 
     if (i < CHECKED_QUERIES) expect_closest(query, limits, found);
-    for (size_t rank = 0; rank < least(found.size, 5); rank++) {
-      nearword_Text text = found.data[rank].word;
-      in_top_five += text.size == strlen(word) && !memcmp(text.data, word, text.size);
-    }
-
+    for (size_t rank = 0; rank < least(found.size, 5); rank++) in_top_five += is_text(found.data[rank].word, word);
     nearword_drop_SuggestionList(&found);
   }
 

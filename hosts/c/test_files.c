@@ -13,9 +13,8 @@
 #include <string.h>
 #include <sys/wait.h>
 #include "nearword.h"
+#include "testing.h"
 
-#define EXPECT(condition) ((condition) ? (void)0 : (printf("FAILED at line %d: %s\n", __LINE__, #condition), exit(1)))
-#define COUNT(array) (sizeof(array) / sizeof *(array))
 #define ONE_OF(array) ((array)[below(COUNT(array))])
 #define APPEND(text, ...) snprintf((text) + strlen(text), sizeof(text) - strlen(text), __VA_ARGS__)
 
@@ -50,11 +49,6 @@ typedef struct { int code; char printed[1 << 16]; } Run;
 static const char *catalog;
 static File words, table;
 
-static size_t below(size_t end) {
-  static unsigned seed = 1;
-  return rand_r(&seed) % end;
-}
-
 static void draw_word(Line *line) {
   APPEND(line->text, "%s", ONE_OF(letters));
   for (size_t left = below(4); left > 0; left--) {
@@ -66,7 +60,7 @@ static void draw_word(Line *line) {
 // Each line of the table has a typed letter of its own, so that no two disagree.
 static char typed_letter(size_t at) { return 'A' + at; }
 
-static void draw_entry(Line *line) { APPEND(line->text, "%c ө %zu", typed_letter(line - table.lines), below(10)); }
+static void draw_entry(Line *line) { APPEND(line->text, "%c ө %u", typed_letter(line - table.lines), below(10)); }
 
 static void draw(File *file, void draw_text(Line *)) {
   file->count = below(MAX_LINES + 1);
@@ -154,11 +148,9 @@ static void expect_accepted(void) {
 }
 
 static void test_sound_files(void) {
-  for (int round = 0; round < 500; round++) {
-    draw(&words, draw_word);
-    draw(&table, draw_entry);
-    expect_accepted();
-  }
+  draw(&words, draw_word);
+  draw(&table, draw_entry);
+  expect_accepted();
 }
 
 // Puts a piece into a line's text, at either end or between two letters.
@@ -235,20 +227,17 @@ static bool expect_first_fault(const File *file) {
 }
 
 static void test_spoiled_files(void) {
-  for (int round = 0; round < 1500; round++) {
-    draw(&words, draw_word);
-    draw(&table, draw_entry);
-    spoil(&words);
-    spoil(&table);
-    save(&words);
-    save(&table);
-    if (!expect_first_fault(&table) && !expect_first_fault(&words)) expect_accepted();
-  }
+  draw(&words, draw_word);
+  draw(&table, draw_entry);
+  spoil(&words);
+  spoil(&table);
+  save(&words);
+  save(&table);
+  if (!expect_first_fault(&table) && !expect_first_fault(&words)) expect_accepted();
 }
 
 static nearword_Answer give_word(void *word, nearword_Str key) {
-  if (key.size > 0) return (nearword_Answer){.kind = nearword_Answer_end};
-  return (nearword_Answer){.kind = nearword_Answer_word, .word = {word, strlen(word), 0}};
+  return key.size == 0 ? answer_with(word) : (nearword_Answer){.kind = nearword_Answer_end};
 }
 
 static bool fails_a_search(char *word) {
@@ -308,8 +297,8 @@ int main(int argc, char **argv) {
   catalog = argv[1];
   words.path = argv[2];
   table.path = argv[3];
-  test_sound_files();
-  test_spoiled_files();
+  run_rounds(500, test_sound_files);
+  run_rounds(1500, test_spoiled_files);
   test_words_that_fail_a_search();
   test_every_letter();
   return 0;

@@ -6,8 +6,7 @@
 #include <string.h>
 #include <time.h>
 #include "nearword.h"
-
-#define EXPECT(condition) ((condition) ? (void)0 : (printf("FAILED at line %d: %s\n", __LINE__, #condition), exit(1)))
+#include "testing.h"
 
 typedef nearword_SuggestionListOrSearchError Found;
 
@@ -22,17 +21,9 @@ static nearword_Prices prices;
 static char (*words)[WORD_ROOM];
 static size_t word_count;
 
-static nearword_Answer answer_with(const char *word) {
-  return (nearword_Answer){.kind = nearword_Answer_word, .word = {(uint8_t *)word, strlen(word), 0}};
-}
-
 static Found search(const char *query, uint32_t max_cost, uint32_t count, nearword_search_seek seek, void *context) {
   nearword_Limits limits = {.max_cost = max_cost, .max_suggestions = count};
   return nearword_search(&prices, (nearword_Bytes){(const uint8_t *)query, strlen(query)}, &limits, seek, context);
-}
-
-static bool is_text(nearword_Text text, const char *wanted) {
-  return text.size == strlen(wanted) && memcmp(text.data, wanted, text.size) == 0;
 }
 
 // Like an index on disk, this puts each answer in the same buffer.
@@ -81,7 +72,7 @@ static void test_faulty_indexes(void) {
 static void test_bad_text(void) {
   // These are "ном" in Windows-1251, half of a letter, an overlong "/", a surrogate, and U+110000.
   const char *samples[] = {"\xed\xee\xec", "\xd0", "\xc0\xaf", "\xed\xa0\x80", "\xf4\x90\x80\x80"};
-  for (size_t i = 0; i < sizeof samples / sizeof *samples; i++) {
+  for (size_t i = 0; i < COUNT(samples); i++) {
     Cursor cursor = {0};
     Found found = search(samples[i], 20, 5, seek_words, &cursor);
     EXPECT(found.kind == nearword_SuggestionListOrSearchError_failed);
@@ -100,7 +91,7 @@ static void test_bad_text(void) {
 // These are half of a UTF-16 pair, the number after Unicode's last, and a byte from a signed char.
 static void test_bad_letters(void) {
   const uint32_t samples[] = {0xd83d, 0x110000, (uint32_t)(signed char)0xd0};
-  for (size_t i = 0; i < sizeof samples / sizeof *samples; i++) {
+  for (size_t i = 0; i < COUNT(samples); i++) {
     nearword_Substitution entries[] = {table[0], {U'у', samples[i], 2}};
     nearword_PricesOrPricesError made = nearword_Prices_new(&costs, (nearword_SubstitutionSlice){entries, 2});
     EXPECT(made.kind == nearword_PricesOrPricesError_failed);
@@ -153,8 +144,6 @@ static uint32_t plain_charge(const char *typed, const char *meant) {
   if (!memcmp(typed, "у", 2) && !memcmp(meant, "ү", 2)) return 3;
   return costs.replacement;
 }
-
-static uint32_t least(uint32_t a, uint32_t b) { return a < b ? a : b; }
 
 static uint32_t plain_cost(const char *query, const char *word) {
   size_t typed = strlen(query) / 2, meant = strlen(word) / 2;
