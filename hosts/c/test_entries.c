@@ -10,9 +10,10 @@
 #include <time.h>
 #include <wchar.h>
 #include "nearword.h"
+#include "test_index.h"
 #include "testing.h"
 
-enum { MAX_SIDE = 4, MAX_LETTERS = 12, MAX_TYPED = MAX_SIDE * MAX_LETTERS, MAX_LINES = 100, WORD_ROOM = 25 };
+enum { MAX_SIDE = 4, MAX_TYPED = MAX_SIDE * MAX_LETTERS, MAX_LINES = 100 };
 enum { CHECKED_QUERIES = 3 };
 
 typedef struct { wchar_t typed[MAX_SIDE + 1], meant[MAX_SIDE + 1]; uint32_t cost; } Line;
@@ -20,8 +21,8 @@ typedef struct { wchar_t typed[MAX_SIDE + 1], meant[MAX_SIDE + 1]; uint32_t cost
 static nearword_Costs costs;
 static Line lines[MAX_LINES];
 static size_t line_count;
-static char (*words)[WORD_ROOM];  // In strcmp's order, with no repeats.
-static size_t word_count, seeks;
+static Index sorted;
+static Cursor cursor = {.index = &sorted};
 
 // How many longer edits were checked, by the sizes of their two sides.
 static size_t checked[MAX_SIDE + 1][MAX_SIDE + 1];
@@ -42,34 +43,10 @@ static nearword_PricesOrPricesError make_prices(void) {
   return nearword_Prices_from_entries(&costs, (nearword_EntrySlice){entries, line_count});
 }
 
-static int compare_words(const void *a, const void *b) { return strcmp(a, b); }
-
-static void sort_words(size_t count) {
-  qsort(words, count, sizeof *words, compare_words);
-  word_count = 0;
-  for (size_t i = 0; i < count; i++) {
-    if (i == 0 || strcmp(words[i], words[word_count - 1]) != 0) memmove(words[word_count++], words[i], WORD_ROOM);
-  }
-}
-
-static nearword_Answer seek(void *context, nearword_Str key) {
-  (void)context;
-  seeks++;
-  size_t low = 0, high = word_count;
-  while (low < high) {
-    size_t middle = low + (high - low) / 2;
-    if (strncmp(words[middle], key.data, key.size) < 0) low = middle + 1;
-    else high = middle;
-  }
-
-  if (low == word_count) return (nearword_Answer){.kind = nearword_Answer_end};
-  return answer_with(words[low]);
-}
-
 static nearword_SuggestionList search(const nearword_Prices *prices, const wchar_t *query, nearword_Limits limits) {
   char text[4 * MAX_TYPED + 1];
   nearword_Bytes bytes = {(const uint8_t *)text, wcstombs(text, query, sizeof text)};
-  nearword_SuggestionListOrSearchError found = nearword_search(prices, bytes, &limits, seek, NULL);
+  nearword_SuggestionListOrSearchError found = nearword_search(prices, bytes, &limits, seek_index, &cursor);
   EXPECT(found.kind == nearword_SuggestionListOrSearchError_ok);
   return found.ok;
 }
@@ -98,11 +75,11 @@ static uint64_t *plain_costs(const wchar_t *query) {
     }
   }
 
-  uint64_t *all = calloc(word_count + 1, sizeof *all), rest[MAX_TYPED + 1][MAX_LETTERS + 1];
+  uint64_t *all = calloc(sorted.count + 1, sizeof *all), rest[MAX_TYPED + 1][MAX_LETTERS + 1];
   EXPECT(all);
-  for (size_t w = 0; w < word_count; w++) {
+  for (size_t w = 0; w < sorted.count; w++) {
     wchar_t word[MAX_LETTERS + 1];
-    size_t meant = mbstowcs(word, words[w], MAX_LETTERS + 1);
+    size_t meant = mbstowcs(word, sorted.words[w], MAX_LETTERS + 1);
     for (size_t i = typed + 1; i-- > 0;) {
       for (size_t j = meant + 1; j-- > 0;) {
         rest[i][j] = (typed - i) * (uint64_t)costs.deletion + (meant - j) * (uint64_t)costs.insertion;
@@ -182,25 +159,25 @@ static void expect_edits(const wchar_t *query, const char *word, const nearword_
 static void expect_closest(const wchar_t *query, nearword_Limits limits, nearword_SuggestionList found) {
   char text[4 * MAX_TYPED + 1];
   wcstombs(text, query, sizeof text);
-  char (*exact)[WORD_ROOM] = bsearch(text, words, word_count, sizeof *words, compare_words);
+  char (*exact)[WORD_ROOM] = bsearch(text, sorted.words, sorted.count, WORD_ROOM, compare_words);
 
   uint64_t *plain = plain_costs(query);
   size_t rank = 0;
-  for (; rank < limits.max_suggestions && rank < word_count; rank++) {
+  for (; rank < limits.max_suggestions && rank < sorted.count; rank++) {
     size_t best = 0;
-    for (size_t i = 1; i < word_count; i++) best = plain[i] < plain[best] ? i : best;
+    for (size_t i = 1; i < sorted.count; i++) best = plain[i] < plain[best] ? i : best;
     if (rank == 0 && exact) {
-      exact_ties += exact != &words[best];
-      best = exact - words;
+      exact_ties += exact != &sorted.words[best];
+      best = exact - sorted.words;
     }
 
     if (plain[best] > limits.max_cost) break;
 
     EXPECT(rank < found.size);
     const nearword_Suggestion *one = &found.data[rank];
-    EXPECT(is_text(one->word, words[best]));
+    EXPECT(is_text(one->word, sorted.words[best]));
     EXPECT(one->cost == plain[best]);
-    expect_edits(query, words[best], one);
+    expect_edits(query, sorted.words[best], one);
     plain[best] = UINT64_MAX;
   }
 
@@ -238,7 +215,8 @@ static void run_round(void) {
   }
 
   wchar_t letters[MAX_LETTERS + 1];
-  size_t count = below(40);
+  static char words[40][WORD_ROOM];
+  size_t count = below(COUNT(words));
   for (size_t i = 0; i < count; i++) {
     random_word(letters, false, (WORD_ROOM - 1) / 4);
     wcstombs(words[i], letters, WORD_ROOM);
@@ -248,7 +226,7 @@ static void run_round(void) {
   random_word(letters, true, MAX_LETTERS);
   if (below(4) == 0 && wcstombs(NULL, letters, 0) < WORD_ROOM) wcstombs(words[count++], letters, WORD_ROOM);
 
-  sort_words(count);
+  sorted = index_of(words, count);
   nearword_PricesOrPricesError prices = make_prices();
   EXPECT(prices.kind == nearword_PricesOrPricesError_ok);
   nearword_Limits limits = {.max_cost = least((uint64_t)unit * below(14), UINT32_MAX), .max_suggestions = below(8)};
@@ -295,8 +273,8 @@ static void test_free_substitution(void) {
   nearword_PricesOrPricesError made = nearword_Prices_new(&ordinary, table);
   EXPECT(made.kind == nearword_PricesOrPricesError_ok);
 
-  strcpy(words[0], "өвөл");
-  sort_words(1);
+  static char words[][WORD_ROOM] = {"өвөл"};
+  sorted = index_of(words, 1);
   nearword_SuggestionList found = search(&made.ok, L"овол", (nearword_Limits){.max_cost = 0, .max_suggestions = 9});
   EXPECT(found.size == 1 && found.data[0].cost == 0 && found.data[0].edits.size == 2);
   nearword_drop_SuggestionList(&found);
@@ -320,22 +298,6 @@ static void read_table(const char *path) {
   fclose(file);
 }
 
-// Makes the same words as test_library.c does, in which the alphabet's first half is the more common.
-static void make_words(size_t count) {
-  unsigned seed = 1;
-  for (size_t i = 0; i < count; i++) {
-    wchar_t word[MAX_LETTERS + 1] = L"";
-    for (int at = 0, size = 3 + rand_r(&seed) % (MAX_LETTERS - 2); at < size; at++) {
-      int choices = rand_r(&seed) % 4 ? 17 : 35;
-      word[at] = L"абвгдеёжзийклмноөпрстуүфхцчшщъыьэюя"[rand_r(&seed) % choices];
-    }
-
-    wcstombs(words[i], word, WORD_ROOM);
-  }
-
-  sort_words(count);
-}
-
 // Spells each letter of a word in the first way that the table lists. A slip leaves one letter out.
 static void type_in_latin(const char *word, bool has_slip, wchar_t *query) {
   wchar_t letters[MAX_LETTERS + 1];
@@ -356,9 +318,9 @@ static Outcome test_pupils(const nearword_Prices *prices, uint32_t max_cost, boo
   nearword_Limits limits = {.max_cost = max_cost, .max_suggestions = 10};
   size_t in_top_five = 0;
   clock_t ticks = 0;
-  seeks = 0;
+  cursor.seeks = 0;
   for (int i = 0; i < queries; i++) {
-    const char *word = words[below(word_count)];
+    const char *word = sorted.words[below(sorted.count)];
     wchar_t query[MAX_TYPED + 1];
     type_in_latin(word, has_slip, query);
 
@@ -371,10 +333,10 @@ static Outcome test_pupils(const nearword_Prices *prices, uint32_t max_cost, boo
     nearword_drop_SuggestionList(&found);
   }
 
-  printf("%zu words, Latin%s, max_cost %u: %zu seeks and %.3f ms a search, and %zu of %d in the top five\n", word_count,
-         has_slip ? " with a slip" : "", max_cost, seeks / queries, 1000.0 * ticks / CLOCKS_PER_SEC / queries,
+  printf("%zu words, Latin%s, max_cost %u: %zu seeks and %.3f ms a search, and %zu of %d in the top five\n", sorted.count,
+         has_slip ? " with a slip" : "", max_cost, cursor.seeks / queries, 1000.0 * ticks / CLOCKS_PER_SEC / queries,
          in_top_five, queries);
-  return (Outcome){seeks / queries, in_top_five};
+  return (Outcome){cursor.seeks / queries, in_top_five};
 }
 
 static void test_large_index(const char *table_path, size_t size) {
@@ -382,7 +344,7 @@ static void test_large_index(const char *table_path, size_t size) {
   read_table(table_path);
   nearword_PricesOrPricesError prices = make_prices();
   EXPECT(prices.kind == nearword_PricesOrPricesError_ok);
-  make_words(size);
+  sorted = large_index(size);
 
   // It still leaps. A typed letter such as i has several meanings, and each is a prefix that can match,
   // so it takes a few times the seeks that test_library.c allows.
@@ -402,12 +364,10 @@ static void test_large_index(const char *table_path, size_t size) {
 int main(int argc, char **argv) {
   EXPECT(argc == 3 && setlocale(LC_CTYPE, "C.UTF-8"));
   size_t size = strtoul(argv[2], NULL, 10);
-  words = calloc(size, sizeof *words);
-  EXPECT(words && size >= 40);
   test_small_catalogs();
   test_refusals();
   test_free_substitution();
   test_large_index(argv[1], size);
-  free(words);
+  free(sorted.words);
   return 0;
 }

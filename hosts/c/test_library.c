@@ -6,41 +6,22 @@
 #include <string.h>
 #include <time.h>
 #include "nearword.h"
+#include "test_index.h"
 #include "testing.h"
 
 typedef nearword_SuggestionListOrSearchError Found;
 
-enum { MAX_LETTERS = 12, WORD_ROOM = 2 * MAX_LETTERS + 1, THREADS = 4, QUERIES = 40, SUGGESTIONS = 10 };
+enum { THREADS = 4, QUERIES = 40, SUGGESTIONS = 10 };
 
-// Each letter takes two bytes.
-static const char alphabet[] = "абвгдеёжзийклмноөпрстуүфхцчшщъыьэюя";
 static const nearword_Costs costs = {.insertion = 9, .deletion = 11, .replacement = 10};
 static const nearword_Substitution table[] = {{U'о', U'ө', 2}, {U'у', U'ү', 3}};
 
 static nearword_Prices prices;
-static char (*words)[WORD_ROOM];
-static size_t word_count;
+static Index large;
 
 static Found search(const char *query, uint32_t max_cost, uint32_t count, nearword_search_seek seek, void *context) {
   nearword_Limits limits = {.max_cost = max_cost, .max_suggestions = count};
   return nearword_search(&prices, (nearword_Bytes){(const uint8_t *)query, strlen(query)}, &limits, seek, context);
-}
-
-// Like an index on disk, this puts each answer in the same buffer.
-typedef struct { char buffer[WORD_ROOM]; size_t seeks; } Cursor;
-
-static nearword_Answer seek_words(void *context, nearword_Str key) {
-  Cursor *cursor = context;
-  cursor->seeks++;
-  size_t low = 0, high = word_count;
-  while (low < high) {
-    size_t middle = low + (high - low) / 2;
-    if (strncmp(words[middle], key.data, key.size) < 0) low = middle + 1;
-    else high = middle;
-  }
-
-  if (low == word_count) return (nearword_Answer){.kind = nearword_Answer_end};
-  return answer_with(strcpy(cursor->buffer, words[low]));
 }
 
 // Gives the words of a list in turn, whatever the key, and can't be read after them.
@@ -73,8 +54,8 @@ static void test_bad_text(void) {
   // These are "ном" in Windows-1251, half of a letter, an overlong "/", a surrogate, and U+110000.
   const char *samples[] = {"\xed\xee\xec", "\xd0", "\xc0\xaf", "\xed\xa0\x80", "\xf4\x90\x80\x80"};
   for (size_t i = 0; i < COUNT(samples); i++) {
-    Cursor cursor = {0};
-    Found found = search(samples[i], 20, 5, seek_words, &cursor);
+    Cursor cursor = {.index = &large};
+    Found found = search(samples[i], 20, 5, seek_index, &cursor);
     EXPECT(found.kind == nearword_SuggestionListOrSearchError_failed);
     EXPECT(found.failed.kind == nearword_SearchError_bad_query && cursor.seeks == 0);
 
@@ -117,27 +98,7 @@ static void test_any_number_as_letter(void) {
   for (uint32_t number = UINT32_MAX; number >= 0x220000; number -= 4099) expect_accepted_just_if_letter(number);
 }
 
-static int compare_words(const void *a, const void *b) { return strcmp(a, b); }
-
-// Makes distinct words, in which the alphabet's first half is the more common.
-static void make_words(size_t count) {
-  words = calloc(count, sizeof *words);
-  EXPECT(words);
-  unsigned seed = 1;
-  for (size_t i = 0; i < count; i++) {
-    int size = 3 + rand_r(&seed) % (MAX_LETTERS - 2);
-    for (int at = 0; at < size; at++) {
-      int choices = rand_r(&seed) % 4 ? 17 : 35;
-      memcpy(&words[i][2 * at], &alphabet[2 * (rand_r(&seed) % choices)], 2);
-    }
-  }
-
-  qsort(words, count, sizeof *words, compare_words);
-  for (size_t i = 0; i < count; i++) {
-    if (i == 0 || strcmp(words[i], words[word_count - 1]) != 0) memmove(words[word_count++], words[i], WORD_ROOM);
-  }
-}
-
+// Each letter of the large index takes two bytes.
 static uint32_t plain_charge(const char *typed, const char *meant) {
   if (!memcmp(typed, meant, 2)) return 0;
   if (!memcmp(typed, "о", 2) && !memcmp(meant, "ө", 2)) return 2;
@@ -161,15 +122,15 @@ static uint32_t plain_cost(const char *query, const char *word) {
 
 // Checks every word, and expects the same suggestions.
 static void expect_closest(const char *query, uint32_t max_cost, nearword_SuggestionList found) {
-  uint32_t *plain = malloc(word_count * sizeof *plain);
+  uint32_t *plain = malloc(large.count * sizeof *plain);
   EXPECT(plain);
-  for (size_t i = 0; i < word_count; i++) plain[i] = plain_cost(query, words[i]);
+  for (size_t i = 0; i < large.count; i++) plain[i] = plain_cost(query, large.words[i]);
 
   size_t rank = 0;
   for (uint32_t cost = 0; cost <= max_cost; cost++) {
-    for (size_t i = 0; i < word_count && rank < SUGGESTIONS; i++) {
+    for (size_t i = 0; i < large.count && rank < SUGGESTIONS; i++) {
       if (plain[i] != cost) continue;
-      EXPECT(rank < found.size && is_text(found.data[rank].word, words[i]) && found.data[rank].cost == cost);
+      EXPECT(rank < found.size && is_text(found.data[rank].word, large.words[i]) && found.data[rank].cost == cost);
       rank++;
     }
   }
@@ -191,14 +152,14 @@ static void *run_pupil(void *context) {
   Pupil *pupil = context;
   for (int i = 0; i < QUERIES / THREADS; i++) {
     char query[WORD_ROOM], *letter;
-    strcpy(query, words[rand_r(&pupil->seed) % word_count]);
+    strcpy(query, large.words[rand_r(&pupil->seed) % large.count]);
     while ((letter = strstr(query, "ө"))) memcpy(letter, "о", 2);
     while ((letter = strstr(query, "ү"))) memcpy(letter, "у", 2);
     if (i % 2) memcpy(&query[2 * (rand_r(&pupil->seed) % 3)], "ж", 2);
 
-    Cursor cursor = {0};
+    Cursor cursor = {.index = &large};
     double start = thread_seconds();
-    Found found = search(query, pupil->max_cost, SUGGESTIONS, seek_words, &cursor);
+    Found found = search(query, pupil->max_cost, SUGGESTIONS, seek_index, &cursor);
     pupil->seconds += thread_seconds() - start;
     pupil->seeks += cursor.seeks;
 
@@ -227,7 +188,7 @@ static size_t test_pupils(uint32_t max_cost) {
     seconds += pupils[i].seconds;
   }
 
-  printf("%zu words, max_cost %u: %zu seeks and %.3f ms a search\n", word_count, max_cost, seeks / QUERIES,
+  printf("%zu words, max_cost %u: %zu seeks and %.3f ms a search\n", large.count, max_cost, seeks / QUERIES,
          1000 * seconds / QUERIES);
   return seeks / QUERIES;
 }
@@ -237,19 +198,19 @@ static nearword_Answer seek_after_searching(void *cursor, nearword_Str key) {
   Found inner = search("уул", 10, 1, seek_one, "үүл");
   EXPECT(inner.kind == nearword_SuggestionListOrSearchError_ok && inner.ok.size == 1 && inner.ok.data[0].cost == 6);
   nearword_drop_SuggestionList(&inner.ok);
-  return seek_words(cursor, key);
+  return seek_index(cursor, key);
 }
 
 static void test_search_inside_seek(void) {
-  Found found = search("овол", 14, SUGGESTIONS, seek_after_searching, &(Cursor){0});
+  Found found = search("овол", 14, SUGGESTIONS, seek_after_searching, &(Cursor){.index = &large});
   EXPECT(found.kind == nearword_SuggestionListOrSearchError_ok && found.ok.size > 0);
   expect_closest("овол", 14, found.ok);
   nearword_drop_SuggestionList(&found.ok);
 }
 
 static void test_widest_limits(void) {
-  Found found = search("овол", UINT32_MAX, UINT32_MAX, seek_words, &(Cursor){0});
-  EXPECT(found.kind == nearword_SuggestionListOrSearchError_ok && found.ok.size == word_count);
+  Found found = search("овол", UINT32_MAX, UINT32_MAX, seek_index, &(Cursor){.index = &large});
+  EXPECT(found.kind == nearword_SuggestionListOrSearchError_ok && found.ok.size == large.count);
   nearword_drop_SuggestionList(&found.ok);
 }
 
@@ -268,7 +229,7 @@ static void test_long_word(size_t letters) {
   EXPECT(only->edits.size == 1 && only->edits.data[0].at == (int64_t)letters / 2);
   nearword_drop_SuggestionList(&found.ok);
 
-  found = search(query, 20, SUGGESTIONS, seek_words, &(Cursor){0});
+  found = search(query, 20, SUGGESTIONS, seek_index, &(Cursor){.index = &large});
   EXPECT(found.kind == nearword_SuggestionListOrSearchError_ok && found.ok.size == 0);
   nearword_drop_SuggestionList(&found.ok);
   free(query);
@@ -282,7 +243,7 @@ int main(int argc, char **argv) {
   nearword_PricesOrPricesError made = nearword_Prices_new(&costs, (nearword_SubstitutionSlice){table, 2});
   EXPECT(made.kind == nearword_PricesOrPricesError_ok);
   prices = made.ok;
-  make_words(size);
+  large = large_index(size);
 
   test_faulty_indexes();
   test_bad_text();
@@ -299,6 +260,6 @@ int main(int argc, char **argv) {
   test_widest_limits();
   test_long_word(size);
   nearword_drop_Prices(&prices);
-  free(words);
+  free(large.words);
   return 0;
 }
