@@ -127,11 +127,11 @@ With hosts/c/latin.txt, on the same words typed in Latin letters:
 
 | `max_cost` | Seeks | Time | The word is in the top five |
 |-|-:|-:|-:|
-| 0 | 13 | 0.04 ms | 172 of 300 |
-| 9 | 45 | 0.08 ms | 300 of 300 |
-| 14 | 2,700 | 5 ms | 300 of 300 |
-| 14, with one letter left out | 2,600 | 4 ms | 235 of 300 |
-| 24 | 46,000 | 70 ms | 40 of 40 |
+| 0 | 13 | 0.03 ms | 178 of 300 |
+| 9 | 49 | 0.08 ms | 299 of 300 |
+| 14 | 2,900 | 4 ms | 299 of 300 |
+| 14, with one letter left out | 2,900 | 4 ms | 227 of 300 |
+| 24 | 44,000 | 55 ms | 40 of 40 |
 
 A `max_cost` of 0 misses a word with a spelling that isn't free, such as o for ө. The extra seeks come from typed letters with several meanings, such as i and u. Each seek also takes longer as more of the longer entries end with the same typed letter, which only shows in a table of thousands.
 

@@ -26,8 +26,8 @@ sh hosts/c/test_catalog.sh dist/catalog
 compile test_files
 dist/test_files dist/catalog dist/drawn_words.txt dist/drawn_table.txt
 
-# These two were written before there were longer entries, so they also show that such a caller still
-# builds, and gets the same answers.
+# These two only use what the library had before there were longer entries, so they also show that such
+# a caller still builds, and gets the same answers.
 compile test_edits
 dist/test_edits
 
@@ -35,4 +35,10 @@ compile test_library
 dist/test_library 1000000
 
 compile test_entries
-dist/test_entries hosts/c/latin.txt 1000000
+dist/test_entries
+
+compile test_prices
+dist/test_prices
+
+compile test_latin
+dist/test_latin hosts/c/latin.txt 1000000
