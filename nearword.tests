@@ -1,7 +1,7 @@
 import ./src/index { OutOfOrder }
 import ./src/model {
   AnyMixedTeacher, AnyTeacher, Common, CommonWord, Letter, SmallLimit, Teacher, Word,
-  common_letters, entry, school, spelled, teacher_of,
+  common_letters, school, spelled, teacher_of,
 }
 import ./src/prices { Costs }
 
@@ -107,21 +107,18 @@ test "it leaps to the letters that can still match" {
   expect keys_asked(school(), catalog, "уул", Limits { ..generous, max_cost: 4 }) == ["", "у", "уү"]
 }
 
-test "it leaps over a letter that the teacher has made too dear" {
-  teacher = Teacher {
-    costs: Costs { insertion: 20, deletion: 20, replacement: 10 },
-    entries: [entry('а', 'б', 15)],
-  }
+const cheap_to_replace = Costs { insertion: 20, deletion: 20, replacement: 10 }
 
+test "it leaps over a letter that the teacher has made too dear" {
+  teacher = teacher_of([("а", "б", 15)], cheap_to_replace)
   expect keys_asked(teacher, ["аа"], "аа", Limits { ..generous, max_cost: 10 }) == ["", "ав"]
 }
 
 test "a run of dear letters may cross Unicode's gap, or reach its end" {
-  teacher = Teacher {
-    costs: Costs { insertion: 20, deletion: 20, replacement: 10 },
-    entries: ['\u{d7ff}', '\u{e000}', '\u{10ffff}'].map(meant => entry('а', meant, 15)),
-  }
-
+  teacher = teacher_of(
+    [("а", "\u{d7ff}", 15), ("а", "\u{e000}", 15), ("а", "\u{10ffff}", 15)],
+    cheap_to_replace,
+  )
   keys =
     keys_asked(teacher, ["\u{d7fe}б", "\u{10fffe}б"], "аа", Limits { ..generous, max_cost: 10 })
   expect keys == ["", "\u{e001}"]

@@ -1,6 +1,6 @@
 import ./model {
-  AnyMixedTeacher, AnyTeacher, CommonWord, Longer, Teacher, Word, common_letters, letters_of,
-  school, teacher_of,
+  AnyMixedTeacher, AnyTeacher, CommonWord, Teacher, Word, common_letters, letters_of, school,
+  teacher_of,
 }
 
 fn explain(teacher: Teacher, query: [Char], word: [Char]) -> List<Edit> {
@@ -122,16 +122,14 @@ fn expect_cheapest_edits(teacher: Teacher, query: [Char], word: [Char]) {
         _ = letters.remove(at)
       }
       :replaced(pair) | :substituted(pair) => {
-        is_listed = teacher.entries.any(
-          entry => (entry.typed, entry.meant) == (u32(pair.typed), u32(pair.meant))
-        )
+        is_listed = teacher.listed([pair.typed], [pair.meant]) is not none
         expect (change is :substituted(_)) == is_listed
         expect cost == teacher.charge(pair.typed, pair.meant) and letters[at] == pair.typed
         letters[at] = pair.meant
       }
       :respelled(Spelling { typed, meant }) => {
-        expect teacher.longer.has(Longer { typed, meant, cost })
-          and letters[at..].starts_with(typed)
+        expect typed.size > 1 or meant.size > 1
+        expect teacher.listed(typed, meant) == cost and letters[at..].starts_with(typed)
         letters = letters[..at] + meant + letters[at + typed.size..]
       }
     }

@@ -1,5 +1,5 @@
 // A slow, plain model of the search, and small worlds to compare the two in. The model calls none
-// of the library's code.
+// of the library's code, and only hands its table over to be made into prices.
 
 import ./prices { Costs, Entry, Prices, Substitution }
 
@@ -22,43 +22,58 @@ pub type SmallLimit = u32 where it <= 12
 
 pub fn letters_of(word: [Letter]) -> List<Char> { word.map(letter => letter.char) }
 
-pub fn entry(typed: Char, meant: Char, cost: u32) -> Substitution {
-  Substitution { typed: u32(typed), meant: u32(meant), cost }
-}
+// A line of the teacher's table, of any size. It's an Entry that owns its letters.
+pub data Line { typed: List<Char>, meant: List<Char>, cost: u32 }
 
-fn find_entry(entries: [Substitution], typed: Char, meant: Char) -> Substitution? {
-  entries.first_where(one => one.typed == u32(typed) and one.meant == u32(meant))
-}
-
-// An entry with more than one letter on at least one side.
-pub data Longer { typed: List<Char>, meant: List<Char>, cost: u32 }
+pub fn Line.is_longer(self) -> Bool { @typed.size > 1 or @meant.size > 1 }
 
 // What a teacher gives the library.
-pub data Teacher { costs: Costs, entries: List<Substitution>, longer: List<Longer> = [] }
+pub data Teacher { costs: Costs, lines: List<Line> = [] }
 
-// Returns a teacher with this table, for whom each ordinary edit costs 10.
-pub fn teacher_of(lines: [(Str, Str, u32)]) -> Teacher {
-  var teacher = Teacher {
-    costs: Costs { insertion: 10, deletion: 10, replacement: 10 },
-    entries: [],
-  }
+const usual_costs = Costs { insertion: 10, deletion: 10, replacement: 10 }
 
+pub fn teacher_of(lines: [(Str, Str, u32)], costs: Costs = usual_costs) -> Teacher {
+  var teacher = Teacher { costs }
   for (typed, meant, cost) in lines { teacher.list(typed.char_list(), meant.char_list(), cost) }
   teacher
 }
 
-// Adds an entry, unless its sides are the same or are already listed. Those have tests of their
-// own.
-fn Teacher.list(edit self, typed: [Char], meant: [Char], cost: u32) {
-  if typed == meant { return }
-  if typed is [one] and meant is [other] {
-    if find_entry(@entries, one, other) is none { @entries.push(entry(one, other, cost)) }
-  } else if not @longer.any(listed => listed.typed == typed and listed.meant == meant) {
-    @longer.push(Longer { typed, meant, cost })
-  }
+// A keyboard without Ө and Ү.
+pub fn school() -> Teacher { teacher_of([("о", "ө", 2), ("у", "ү", 2)]) }
+
+// Returns the cost of the line with these two sides, if there is one.
+pub fn Teacher.listed(self, typed: [Char], meant: [Char]) -> u32? {
+  @lines.first_where(line => line.typed == typed and line.meant == meant)?.cost
 }
 
-// Generated parts of a Teacher.
+// Adds a line, unless its sides are the same or are already listed. Those have tests of their own.
+fn Teacher.list(edit self, typed: [Char], meant: [Char], cost: u32) {
+  if typed != meant and @listed(typed, meant) is none { @lines.push(Line { typed, meant, cost }) }
+}
+
+// Uses `Prices.new` for any table that it can take, so that the tests exercise both constructors.
+pub fn Teacher.prices(self) -> Prices {
+  if @lines.any(line => line.is_longer()) { return @prices_from_entries() }
+
+  substitutions = @lines.map(line => substitution(line.typed[0], line.meant[0], line.cost))
+  Prices.new(@costs, substitutions)
+}
+
+pub fn Teacher.prices_from_entries(self) -> Prices {
+  // An Entry only borrows its sides.
+  lines = @lines.map(line => (numbers(line.typed), numbers(line.meant), line.cost))
+  var entries = List<Entry>()
+  for (typed, meant, cost) in lines { entries.push(Entry { typed, meant, cost }) }
+  Prices.from_entries(@costs, entries)
+}
+
+pub fn substitution(typed: Char, meant: Char, cost: u32) -> Substitution {
+  Substitution { typed: u32(typed), meant: u32(meant), cost }
+}
+
+fn numbers(letters: [Char]) -> List<u32> { letters.map(letter => u32(letter)) }
+
+// Generated parts of a Teacher whose entries are all of one letter for one.
 pub data AnyTeacher {
   insertion: SmallCost,
   deletion: SmallCost,
@@ -66,19 +81,11 @@ pub data AnyTeacher {
   entries: List<(Letter, Letter, EntryCost)>,
 }
 
-// Leaves out the entries that `Prices.new` refuses, which have tests of their own.
 pub fn AnyTeacher.teacher(self) -> Teacher {
-  var entries = List<Substitution>()
-  for (typed, meant, cost) in @entries {
-    is_repeat = find_entry(entries, typed.char, meant.char) is not none
-    if typed == meant or is_repeat { continue }
-    entries.push(entry(typed.char, meant.char, cost))
-  }
-
-  Teacher {
-    costs: Costs { insertion: @insertion, deletion: @deletion, replacement: @replacement },
-    entries,
-  }
+  costs = Costs { insertion: @insertion, deletion: @deletion, replacement: @replacement }
+  var teacher = Teacher { costs }
+  for (typed, meant, cost) in @entries { teacher.list([typed.char], [meant.char], cost) }
+  teacher
 }
 
 // Longer entries seldom apply unless there are very few letters.
@@ -107,7 +114,7 @@ pub fn AnyMixedTeacher.teacher(self) -> Teacher {
     replacement: scale * @replacement,
   }
 
-  var teacher = Teacher { costs, entries: [] }
+  var teacher = Teacher { costs }
   for (typed, meant, cost) in @entries {
     teacher.list(common_letters(typed), common_letters(meant), cost)
   }
@@ -115,37 +122,14 @@ pub fn AnyMixedTeacher.teacher(self) -> Teacher {
   teacher
 }
 
-// A keyboard without Ө and Ү.
-pub fn school() -> Teacher {
-  Teacher {
-    costs: Costs { insertion: 10, deletion: 10, replacement: 10 },
-    entries: [entry('о', 'ө', 2), entry('у', 'ү', 2)],
-  }
-}
-
-pub fn Teacher.prices(self) -> Prices {
-  if @longer.is_empty() { return Prices.new(@costs, @entries) }
-
-  var lines = List<(List<u32>, List<u32>, u32)>()
-  for one in @entries { lines.push(([one.typed], [one.meant], one.cost)) }
-  for one in @longer {
-    lines.push(
-      (one.typed.map(letter => u32(letter)), one.meant.map(letter => u32(letter)), one.cost)
-    )
-  }
-
-  var entries = List<Entry>()
-  for (typed, meant, cost) in lines { entries.push(Entry { typed, meant, cost }) }
-  Prices.from_entries(@costs, entries)
-}
-
 pub fn Teacher.charge(self, typed: Char, meant: Char) -> Int {
   if typed == meant { return 0 }
-  find_entry(@entries, typed, meant)?.cost else @costs.replacement
+  @listed([typed], [meant]) else @costs.replacement
 }
 
 // Fills in the whole table. Unlike the library, it works from the ends of the words.
 pub fn Teacher.cost(self, query: [Char], word: [Char]) -> Int {
+  longer = @lines.filter(line => line.is_longer())
   var rest = List.filled(query.size + 1, List.filled(word.size + 1, 0))
   for i in reverse 0..=query.size {
     for j in reverse 0..=word.size {
@@ -156,7 +140,7 @@ pub fn Teacher.cost(self, query: [Char], word: [Char]) -> Int {
         ways.push(rest[i + 1][j + 1] + @charge(query[i], word[j]))
       }
 
-      for Longer { typed, meant, cost } in @longer {
+      for Line { typed, meant, cost } in longer {
         if query[i..].starts_with(typed) and word[j..].starts_with(meant) {
           ways.push(rest[i + typed.size][j + meant.size] + cost)
         }
@@ -173,7 +157,7 @@ pub fn Teacher.cost(self, query: [Char], word: [Char]) -> Int {
 // the prefix stops in, and then ends as the query does.
 pub fn Teacher.least_cost_from(self, query: [Char], prefix: [Char]) -> Int {
   var stems: List<List<Char>> = [copy prefix]
-  for one in @longer {
+  for one in @lines {
     for done in 1..one.meant.size {
       if prefix.ends_with(one.meant[..done]) { stems.push_unique(prefix + one.meant[done..]) }
     }

@@ -1,9 +1,13 @@
-import ./model { entry }
+import ./model { substitution }
 
 const costs = Costs { insertion: 10, deletion: 10, replacement: 10 }
 
 test "a substitution has the teacher's price, in one direction" {
-  prices = Prices.new(costs, [entry('о', 'ө', 2), entry('у', 'ү', 3), entry('у', 'ө', 4)])
+  prices = Prices.new(costs, [
+    substitution('о', 'ө', 2),
+    substitution('у', 'ү', 3),
+    substitution('у', 'ө', 4),
+  ])
   expect prices.of_typing('о', 'ө') == 2
   expect prices.of_typing('у', 'ү') == 3
   expect prices.of_typing('у', 'ө') == 4
@@ -13,7 +17,7 @@ test "a substitution has the teacher's price, in one direction" {
 }
 
 test "the teacher's price holds even if it's above the ordinary one" {
-  expect Prices.new(costs, [entry('а', 'я', 15)]).of_typing('а', 'я') == 15
+  expect Prices.new(costs, [substitution('а', 'я', 15)]).of_typing('а', 'я') == 15
 }
 
 test "no ordinary edit is free" {
@@ -23,28 +27,34 @@ test "no ordinary edit is free" {
 }
 
 test "an entry of one letter for one may be free, in one direction" {
-  prices = Prices.new(costs, [entry('у', 'ү', 2), entry('о', 'ө', 0)])
+  prices = Prices.new(costs, [substitution('у', 'ү', 2), substitution('о', 'ө', 0)])
   expect prices.listed('о', 'ө') == 0 and prices.of_typing('о', 'ө') == 0
   expect prices.of_typing('ө', 'о') == 10
 }
 
 test "a letter can't be substituted for itself" {
-  expect Prices.new(costs, [entry('о', 'о', 2)]) fails :same_letter(0)
+  expect Prices.new(costs, [substitution('о', 'о', 2)]) fails :same_letter(0)
 }
 
 test "a number that isn't a letter is refused" {
   number: u32 = each(0xd800, 0xdfff, 0x11_0000, u32.max_value())
-  good = entry('о', 'ө', 2)
+  good = substitution('о', 'ө', 2)
   bad = each(Substitution { ..good, typed: number }, Substitution { ..good, meant: number })
   expect Prices.new(costs, [good, bad]) fails :not_a_letter(1)
 }
 
 test "an entry may be repeated, but not with another cost" {
-  expect Prices.new(costs, [entry('о', 'ө', 2), entry('о', 'ө', 2)]) succeeds
-  expect Prices.new(costs, [entry('о', 'ө', 2), entry('о', 'ө', 3)]) fails :conflict(1)
-  expect Prices.new(costs, [entry('о', 'ө', 0), entry('о', 'ө', 0)]) succeeds
-  expect Prices.new(costs, [entry('о', 'ө', 0), entry('о', 'ө', 1)]) fails :conflict(1)
-  expect Prices.new(costs, [entry('о', 'ө', 1), entry('о', 'ө', 0)]) fails :conflict(1)
+  expect Prices.new(costs, [substitution('о', 'ө', 2), substitution('о', 'ө', 2)]) succeeds
+  expect Prices.new(costs, [substitution('о', 'ө', 2), substitution('о', 'ө', 3)]) fails :conflict(
+    1
+  )
+  expect Prices.new(costs, [substitution('о', 'ө', 0), substitution('о', 'ө', 0)]) succeeds
+  expect Prices.new(costs, [substitution('о', 'ө', 0), substitution('о', 'ө', 1)]) fails :conflict(
+    1
+  )
+  expect Prices.new(costs, [substitution('о', 'ө', 1), substitution('о', 'ө', 0)]) fails :conflict(
+    1
+  )
 }
 
 fn numbers(side: Str) -> List<u32> { side.chars.map(letter => u32(letter)) }
