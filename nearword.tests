@@ -1,13 +1,11 @@
 import ./src/index { OutOfOrder }
 import ./src/model {
-  AnyMixedTeacher, AnyTeacher, Common, CommonWord, Letter, SmallLimit, Teacher, Word,
-  common_letters, school, spelled, teacher_of,
+  AnyMixedTeacher, AnyTeacher, Common, CommonWord, Letter, SmallLimit, Teacher, Word, school,
+  spelled, teacher_of,
 }
 import ./src/prices { Costs }
 
 type Few = u32 where it <= 6
-
-const generous = Limits { max_cost: 20, max_suggestions: 10 }
 
 const catalog: List<Text> = [
   "аав", "нам", "ном", "номын", "нум", "ол", "уул", "уур", "үүл", "үүр", "өвс", "өвөл",
@@ -33,37 +31,74 @@ fn first_from(words: [Text], key: Str) -> Answer {
   :word(copy word.bytes)
 }
 
-fn words_and_costs(suggestions: [Suggestion]) -> List<(Text, Int)> {
+// Searches a sorted list, and returns the suggestions and the keys that were sought.
+fn search_in(
+  prices: Prices,
+  words: [Text],
+  query: [u8],
+  max_cost: u32,
+  room: u32 = 9,
+) -> (List<Suggestion>, List<Text>) {
+  var keys = List<Text>()
+  suggestions = search(prices, query, Limits { max_cost, max_suggestions: room }, key => {
+    keys.push(key)
+    first_from(words, key)
+  })
+
+  (suggestions, keys)
+}
+
+// Returns just the words that are suggested, and their costs.
+fn nearest(
+  teacher: Teacher,
+  words: [Text],
+  query: [u8],
+  max_cost: u32,
+  room: u32 = 9,
+) -> List<(Text, Int)> {
+  (suggestions, _) = search_in(teacher.prices(), words, query, max_cost, room)
   suggestions.map(suggestion => (suggestion.word, Int(suggestion.cost)))
 }
 
-fn look_up(query: [u8], limits: Limits = generous) -> List<(Text, Int)> {
-  words_and_costs(search(school().prices(), query, limits, key => first_from(catalog, key)))
+fn keys_asked(
+  teacher: Teacher,
+  words: [Text],
+  query: Str,
+  max_cost: u32,
+  room: u32 = 9,
+) -> List<Text> {
+  search_in(teacher.prices(), words, query, max_cost, room).1
+}
+
+fn expect_as_in_model(teacher: Teacher, words: [Text], query: Str, max_cost: u32, room: u32) {
+  expect nearest(teacher, words, query, max_cost, room)
+    == teacher.closest(query, words, max_cost, room)
 }
 
 expect catalog.is_sorted()
 
 test "a word is found from a keyboard without Ө and Ү" {
-  expect look_up("овол") == [("өвөл", 4), ("ол", 20)]
-  expect look_up("ууx", Limits { ..generous, max_cost: 14 })
+  expect nearest(school(), catalog, "овол", 20) == [("өвөл", 4), ("ол", 20)]
+  expect nearest(school(), catalog, "ууx", 14)
     == [("уул", 10), ("уур", 10), ("үүл", 14), ("үүр", 14)]
 }
 
 test "an exact match comes first, ahead of earlier words" {
-  expect look_up("нум", Limits { ..generous, max_cost: 10 })
-    == [("нум", 0), ("нам", 10), ("ном", 10)]
-  expect look_up("нум", Limits { ..generous, max_suggestions: 1 }) == [("нум", 0)]
+  expect nearest(school(), catalog, "нум", 10) == [("нум", 0), ("нам", 10), ("ном", 10)]
+  expect nearest(school(), catalog, "нум", 20, room: 1) == [("нум", 0)]
 }
 
 test "limits of zero and of the most there can be" {
-  expect look_up("уул", Limits { ..generous, max_cost: 0 }) == [("уул", 0)]
-  expect look_up("уул", Limits { ..generous, max_suggestions: 0 }) == []
+  expect nearest(school(), catalog, "уул", 0) == [("уул", 0)]
+  expect nearest(school(), catalog, "уул", 20, room: 0) == []
 
-  all = Limits { max_cost: u32.max_value(), max_suggestions: u32.max_value() }
-  expect look_up("уул", all).size == catalog.size
+  most = u32.max_value()
+  expect nearest(school(), catalog, "уул", most, room: most).size == catalog.size
 }
 
-test "an empty query finds the short words" { expect look_up("") == [("ол", 20)] }
+test "an empty query finds the short words" {
+  expect nearest(school(), catalog, "", 20) == [("ол", 20)]
+}
 
 test "the results are those that checking every word gives" (
   any_teacher: AnyTeacher,
@@ -72,11 +107,8 @@ test "the results are those that checking every word gives" (
   max_cost: SmallLimit,
   count: Few,
 ) {
-  teacher = any_teacher.teacher()
   words = listed.map(spelled).sorted()
-  limits = Limits { max_cost, max_suggestions: count }
-  found = search(teacher.prices(), spelled(query), limits, key => first_from(words, key))
-  expect words_and_costs(found) == teacher.closest(spelled(query), words, max_cost, count)
+  expect_as_in_model(any_teacher.teacher(), words, spelled(query), max_cost, count)
 }
 
 // Random words are seldom near a query. Here the index has every word of up to three letters.
@@ -86,32 +118,19 @@ test "no leap passes a near word in a crowded index" (
   max_cost: Few,
   count: u8,
 ) {
-  teacher = any_teacher.teacher()
-  limits = Limits { max_cost, max_suggestions: count }
-  found = search(teacher.prices(), spelled(query), limits, key => first_from(crowded, key))
-  expect words_and_costs(found) == teacher.closest(spelled(query), crowded, max_cost, count)
-}
-
-fn keys_asked(teacher: Teacher, words: [Text], query: Str, limits: Limits) -> List<Text> {
-  var keys = List<Text>()
-  _ = search(teacher.prices(), query, limits, key => {
-    keys.push(key)
-    first_from(words, key)
-  })
-
-  keys
+  expect_as_in_model(any_teacher.teacher(), crowded, spelled(query), max_cost, count)
 }
 
 test "it leaps to the letters that can still match" {
   // The answers are аав, уул and үүл, so уур and үүр are never seen.
-  expect keys_asked(school(), catalog, "уул", Limits { ..generous, max_cost: 4 }) == ["", "у", "уү"]
+  expect keys_asked(school(), catalog, "уул", 4) == ["", "у", "уү"]
 }
 
 const cheap_to_replace = Costs { insertion: 20, deletion: 20, replacement: 10 }
 
 test "it leaps over a letter that the teacher has made too dear" {
   teacher = teacher_of([("а", "б", 15)], cheap_to_replace)
-  expect keys_asked(teacher, ["аа"], "аа", Limits { ..generous, max_cost: 10 }) == ["", "ав"]
+  expect keys_asked(teacher, ["аа"], "аа", 10) == ["", "ав"]
 }
 
 test "a run of dear letters may cross Unicode's gap, or reach its end" {
@@ -119,26 +138,25 @@ test "a run of dear letters may cross Unicode's gap, or reach its end" {
     [("а", "\u{d7ff}", 15), ("а", "\u{e000}", 15), ("а", "\u{10ffff}", 15)],
     cheap_to_replace,
   )
-  keys =
-    keys_asked(teacher, ["\u{d7fe}б", "\u{10fffe}б"], "аа", Limits { ..generous, max_cost: 10 })
+  keys = keys_asked(teacher, ["\u{d7fe}б", "\u{10fffe}б"], "аа", 10)
   expect keys == ["", "\u{e001}"]
 }
 
 // Expects each key after the first to begin a word that could still get in, given the words that
 // the index has answered with so far.
-fn expect_no_wasted_seek(teacher: Teacher, words: [Text], query: Str, limits: Limits) {
-  keys = keys_asked(teacher, words, query, limits)
+fn expect_no_wasted_seek(teacher: Teacher, words: [Text], query: Str, max_cost: u32, room: u32) {
+  keys = keys_asked(teacher, words, query, max_cost, room)
   expect keys[0] == ""
 
-  var limit = Int(limits.max_cost), costs = List<Int>()
+  var limit = Int(max_cost), costs = List<Int>()
   for at in 1..keys.size {
     seen = words.first_where(word => word >= keys[at - 1]) else panic("it sought past the end")
     costs.push(teacher.cost(query.char_list(), seen.char_list()))
     costs.sort()
-    if costs.size >= limits.max_suggestions {
+    if costs.size >= room {
       // Only the query itself gets in by tying with the worst.
-      worst = costs.first_items(limits.max_suggestions).last() else -1
-      limit = min(Int(limits.max_cost), if keys[at] == query { worst } else { worst - 1 })
+      worst = costs.first_items(room).last() else -1
+      limit = min(Int(max_cost), if keys[at] == query { worst } else { worst - 1 })
     }
 
     expect keys[at] > seen and not keys[at].has(0)
@@ -151,8 +169,7 @@ test "it never seeks a prefix that can't match, or one with a zero byte" (
   query: ShortWord,
   max_cost: Few,
 ) {
-  limits = Limits { max_cost, max_suggestions: 1000 }
-  expect_no_wasted_seek(any_teacher.teacher(), crowded, spelled(query), limits)
+  expect_no_wasted_seek(any_teacher.teacher(), crowded, spelled(query), max_cost, 1000)
 }
 
 test "once the list is full, it only seeks a prefix that could beat the worst" (
@@ -162,26 +179,14 @@ test "once the list is full, it only seeks a prefix that could beat the worst" (
   max_cost: SmallLimit,
   count: Few,
 ) {
-  limits = Limits { max_cost, max_suggestions: count }
-  expect_no_wasted_seek(any_teacher.teacher(), crowded, spelled(query), limits)
-  expect_no_wasted_seek(any_teacher.teacher(), listed.map(spelled).sorted(), spelled(query), limits)
+  teacher = any_teacher.teacher()
+  expect_no_wasted_seek(teacher, crowded, spelled(query), max_cost, count)
+  expect_no_wasted_seek(teacher, listed.map(spelled).sorted(), spelled(query), max_cost, count)
 }
 
 test "it stops once no later word could get in" {
   // The answers are аав, then нам, after which an ordinary edit is too dear, and then ном.
-  expect keys_asked(school(), catalog, "ном", Limits { ..generous, max_suggestions: 1 })
-    == ["", "аам", "но"]
-}
-
-fn nearest(
-  teacher: Teacher,
-  words: [Text],
-  query: Str,
-  max_cost: u32,
-  room: u32 = 9,
-) -> List<(Text, Int)> {
-  limits = Limits { max_cost, max_suggestions: room }
-  words_and_costs(search(teacher.prices(), query, limits, key => first_from(words, key)))
+  expect keys_asked(school(), catalog, "ном", 20, room: 1) == ["", "аам", "но"]
 }
 
 test "a word is found from a Latin keyboard" {
@@ -199,8 +204,7 @@ test "a leap may land in the middle of a longer entry" {
   teacher = teacher_of([("x", "кс", 1)])
   words: List<Text> = ["та", "так", "такси", "тал", "тахи"]
   expect nearest(teacher, words, "таxи", 1) == [("такси", 1)]
-  expect keys_asked(teacher, words, "таxи", Limits { max_cost: 1, max_suggestions: 9 })
-    == ["", "таx", "такс"]
+  expect keys_asked(teacher, words, "таxи", 1) == ["", "таx", "такс"]
 }
 
 test "the longest entry gets no preference" {
@@ -218,8 +222,7 @@ test "a soft sign may be left off, but not added" {
 }
 
 test "it doesn't seek the start of an entry that no word can have" {
-  keys =
-    keys_asked(teacher_of([("а", "б\0", 1)]), ["а", "б"], "а", Limits { ..generous, max_cost: 1 })
+  keys = keys_asked(teacher_of([("а", "б\0", 1)]), ["а", "б"], "а", 1)
   expect keys == [""]
 }
 
@@ -265,15 +268,12 @@ test "an exact match comes first, ahead of earlier words that cost 0" {
 test "once the list is full of words that cost 0, it only seeks the query" {
   teacher = teacher_of([("ө", "о", 0), ("ө", "у", 0)])
   words: List<Text> = ["хол", "хул", "хөлс"]
-  limits = Limits { max_cost: 14, max_suggestions: 1 }
-  expect keys_asked(teacher, words, "хөл", limits) == ["", "хөл"]
+  expect keys_asked(teacher, words, "хөл", 14, room: 1) == ["", "хөл"]
   expect nearest(teacher, words, "хөл", 14, room: 1) == [("хол", 0)]
-  expect keys_asked(teacher, words, "хөл", Limits { ..limits, max_suggestions: 0 }) == [""]
+  expect keys_asked(teacher, words, "хөл", 14, room: 0) == [""]
 }
 
 type ShortQuery = List<Common> where it.size <= 5
-
-fn text_from(word: [Common]) -> Text { text_of(common_letters(word)) }
 
 test "with longer entries, the results are those that checking every word gives" (
   any_teacher: AnyMixedTeacher,
@@ -283,11 +283,9 @@ test "with longer entries, the results are those that checking every word gives"
   count: Few,
 ) {
   teacher = any_teacher.teacher()
-  words = listed.map(word => text_from(word)).sorted()
-  limits = Limits { max_cost, max_suggestions: count }
-  found = search(teacher.prices(), text_from(query), limits, key => first_from(words, key))
-  expect words_and_costs(found) == teacher.closest(text_from(query), words, max_cost, count)
-  expect_no_wasted_seek(teacher, words, text_from(query), limits)
+  words = listed.map(spelled).sorted()
+  expect_as_in_model(teacher, words, spelled(query), max_cost, count)
+  expect_no_wasted_seek(teacher, words, spelled(query), max_cost, count)
 }
 
 test "with longer entries, no leap in a crowded index passes a near word or falls short" (
@@ -298,16 +296,14 @@ test "with longer entries, no leap in a crowded index passes a near word or fall
 ) {
   set_time_limit(120s)
   teacher = any_teacher.teacher()
-  limits = Limits { max_cost, max_suggestions: count }
-  found = search(teacher.prices(), text_from(query), limits, key => first_from(common_words, key))
-  expect words_and_costs(found) == teacher.closest(text_from(query), common_words, max_cost, count)
-  expect_no_wasted_seek(teacher, common_words, text_from(query), limits)
+  expect_as_in_model(teacher, common_words, spelled(query), max_cost, count)
+  expect_no_wasted_seek(teacher, common_words, spelled(query), max_cost, count)
 }
 
 // Searches an index that gives these answers in turn, whatever it's asked.
 fn search_scripted(answers: [Answer]) -> List<Suggestion> {
   var asked = 0
-  search(school().prices(), "ном", generous, _ => {
+  search(school().prices(), "ном", Limits { max_cost: 20, max_suggestions: 10 }, _ => {
     asked += 1
     answers[asked - 1]
   })
@@ -328,6 +324,6 @@ test "an index that can't be read stops the search, even after a match" {
 test "a query or a word has to be text" {
   // These are "ном" in Windows-1251, half of a letter, and a letter with a zero byte after it.
   bytes: List<u8> = each([0xed, 0xee, 0xec], [0xd0], [0xd0, 0xbd, 0])
-  expect look_up(bytes) fails :bad_query
+  expect nearest(school(), catalog, bytes, 20) fails :bad_query
   expect search_scripted([said(bytes)]) fails :bad_word(bytes)
 }

@@ -1,6 +1,6 @@
 import ./model {
-  AnyMixedTeacher, AnyTeacher, CommonWord, SmallLimit, Teacher, Word, common_letters, letters_of,
-  school, teacher_of,
+  AnyMixedTeacher, AnyTeacher, CommonWord, SmallLimit, Teacher, Word, letters_of, school,
+  teacher_of,
 }
 
 fn last_row(prices: Prices, query: [Char], word: [Char], limit: Limit) -> Row {
@@ -74,7 +74,7 @@ test "a row has the model's costs with longer entries too" (
   word: CommonWord,
   limit: SmallLimit,
 ) {
-  expect_row_as_in_model(any_teacher.teacher(), common_letters(typed), common_letters(word), limit)
+  expect_row_as_in_model(any_teacher.teacher(), letters_of(typed), letters_of(word), limit)
 }
 
 test "a long query has short rows" {

@@ -1,6 +1,5 @@
 import ./model {
-  AnyMixedTeacher, AnyTeacher, CommonWord, Teacher, Word, common_letters, letters_of, school,
-  teacher_of,
+  AnyMixedTeacher, AnyTeacher, CommonWord, Teacher, Word, letters_of, school, teacher_of,
 }
 
 fn explain(teacher: Teacher, query: [Char], word: [Char]) -> List<Edit> {
@@ -102,7 +101,7 @@ test "they do so with longer entries too" (
   typed: CommonWord,
   meant: CommonWord,
 ) {
-  expect_cheapest_edits(any_teacher.teacher(), common_letters(typed), common_letters(meant))
+  expect_cheapest_edits(any_teacher.teacher(), letters_of(typed), letters_of(meant))
 }
 
 fn expect_cheapest_edits(teacher: Teacher, query: [Char], word: [Char]) {

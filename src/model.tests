@@ -22,6 +22,8 @@ pub type SmallLimit = u32 where it <= 12
 
 pub fn letters_of(word: [Letter]) -> List<Char> { word.map(letter => letter.char) }
 
+pub fn spelled(word: [Letter]) -> Text { word.map(letter => "{letter.char}").join("") }
+
 // A line of the teacher's table, of any size. It's an Entry that owns its letters.
 pub data Line { typed: List<Char>, meant: List<Char>, cost: u32 }
 
@@ -104,8 +106,6 @@ pub data AnyMixedTeacher {
   entries: List<(AnySide, AnySide, EntryCost)>,
 }
 
-pub fn common_letters(word: [Common]) -> List<Char> { word.map(letter => letter.char) }
-
 pub fn AnyMixedTeacher.teacher(self) -> Teacher {
   scale: u32 = if @is_strict { 4 } else { 1 }
   costs = Costs {
@@ -115,9 +115,7 @@ pub fn AnyMixedTeacher.teacher(self) -> Teacher {
   }
 
   var teacher = Teacher { costs }
-  for (typed, meant, cost) in @entries {
-    teacher.list(common_letters(typed), common_letters(meant), cost)
-  }
+  for (typed, meant, cost) in @entries { teacher.list(letters_of(typed), letters_of(meant), cost) }
 
   teacher
 }
@@ -168,8 +166,6 @@ pub fn Teacher.least_cost_from(self, query: [Char], prefix: [Char]) -> Int {
   )
   costs.min() else never
 }
-
-pub fn spelled(word: [Letter]) -> Text { word.map(letter => "{letter.char}").join("") }
 
 // Checks every word, and returns the closest with their costs. The query comes before any other.
 pub fn Teacher.closest(
