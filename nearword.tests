@@ -1,3 +1,4 @@
+import ./src/edits { Spelling }
 import ./src/index { OutOfOrder }
 import ./src/model {
   AnyMixedTeacher, AnyTeacher, Common, CommonWord, Letter, SmallLimit, Teacher, Word, school,
@@ -273,6 +274,38 @@ test "once the list is full of words that cost 0, it only seeks the query" {
   expect keys_asked(teacher, words, "хөл", 14, room: 0) == [""]
 }
 
+test "a longer free entry doesn't take the exact match's place, or add a seek" {
+  teacher = teacher_of([("өө", "о", 0)])
+  (found, keys) = search_in(teacher.prices(), ["то", "тор", "төө", "төөр"], "төө", 14, room: 1)
+  expect found == [Suggestion { word: "төө", cost: 0, edits: [] }] and keys == ["", "төө"]
+
+  (near, near_keys) = search_in(teacher.prices(), ["то", "тор", "төөр"], "төө", 14, room: 1)
+  expect near.map(one => (one.word, one.cost, one.edits.size)) == [("то", 0, 1)]
+  expect near_keys == ["", "төө"]
+}
+
+test "both constructors give the same suggestions, edits and keys" {
+  teacher = teacher_of([("о", "ө", 0), ("о", "у", 15)])
+  words: List<Text> = ["хал", "хол", "хул", "хөл"]
+  expect nearest(teacher, words, "хол", 15) == [("хол", 0), ("хөл", 0), ("хал", 10), ("хул", 15)]
+  expect search_in(teacher.prices_from_substitutions(), words, "хол", 15)
+    == search_in(teacher.prices_from_entries(), words, "хол", 15)
+}
+
+test "a combining mark is a letter, which an entry can join to the one before it" {
+  query = "ои\u{306}"
+  expect nearest(teacher_of([]), ["ой"], query, 20) == [("ой", 20)]
+
+  (found, _) = search_in(teacher_of([("и\u{306}", "й", 0)]).prices(), ["ой"], query, 20)
+  joined = Edit {
+    at: 1,
+    change: :respelled(Spelling { typed: ['и', '\u{306}'], meant: ['й'] }),
+    cost: 0,
+  }
+
+  expect found == [Suggestion { word: "ой", cost: 0, edits: [joined] }]
+}
+
 type ShortQuery = List<Common> where it.size <= 5
 
 test "with longer entries, the results are those that checking every word gives" (
@@ -319,6 +352,16 @@ test "an index that goes back, or repeats itself, stops the search" {
 
 test "an index that can't be read stops the search, even after a match" {
   expect search_scripted([said("ном"), :unreadable]) fails :unreadable_index
+}
+
+test "it seeks once even if no suggestions are asked for" {
+  var seeks = 0
+  expect search(school().prices(), "ном", Limits { max_cost: 14, max_suggestions: 0 }, _ => {
+    seeks += 1
+    :unreadable
+  }) fails :unreadable_index
+
+  expect seeks == 1
 }
 
 test "a query or a word has to be text" {

@@ -55,7 +55,15 @@ fn Teacher.list(edit self, typed: [Char], meant: [Char], cost: u32) {
 
 // Uses `Prices.new` for any table that it can take, so that the tests exercise both constructors.
 pub fn Teacher.prices(self) -> Prices {
-  if @lines.any(line => line.is_longer()) { return @prices_from_entries() }
+  if @lines.any(line => line.is_longer()) {
+    @prices_from_entries()
+  } else {
+    @prices_from_substitutions()
+  }
+}
+
+pub fn Teacher.prices_from_substitutions(self) -> Prices {
+  require not @lines.any(line => line.is_longer())
 
   substitutions = @lines.map(line => substitution(line.typed[0], line.meant[0], line.cost))
   Prices.new(@costs, substitutions)

@@ -1,4 +1,4 @@
-import ./model { substitution }
+import ./model { Line, Teacher, substitution }
 
 const costs = Costs { insertion: 10, deletion: 10, replacement: 10 }
 
@@ -55,6 +55,22 @@ test "an entry may be repeated, but not with another cost" {
   expect Prices.new(costs, [substitution('о', 'ө', 1), substitution('о', 'ө', 0)]) fails :conflict(
     1
   )
+}
+
+test "both constructors name the first bad entry, unless an ordinary edit is free" {
+  lines = [('о', 'ө', 2), ('о', 'ө', 3), ('у', 'у', 1)].map(((typed, meant, cost)) => Line {
+    typed: [typed],
+    meant: [meant],
+    cost: u32(cost),
+  })
+
+  teacher = Teacher { costs, lines }
+  expect teacher.prices_from_substitutions() fails :conflict(1)
+  expect teacher.prices_from_entries() fails :conflict(1)
+
+  free_deletion = Teacher { costs: Costs { ..costs, deletion: 0 }, lines }
+  expect free_deletion.prices_from_substitutions() fails :free_edit
+  expect free_deletion.prices_from_entries() fails :free_edit
 }
 
 fn numbers(side: Str) -> List<u32> { side.chars.map(letter => u32(letter)) }

@@ -27,6 +27,18 @@ expect_words() {
   diff -u - "$scratch/suggested"
 }
 
+# Takes the exit code, the line for standard error and the arguments, and reads what's for standard output.
+expect_failure() {
+  wanted=$1
+  complaint=$2
+  shift 2
+  code=0
+  "$catalog" "$@" > "$scratch/printed" 2> "$scratch/errors" || code=$?
+  diff -u - "$scratch/printed"
+  echo "$complaint" | diff -u - "$scratch/errors"
+  [ "$code" = "$wanted" ] || { echo "$*: exited with $code, and not $wanted"; exit 1; }
+}
+
 # Takes a query in Latin letters, and the word that the Latin table should put first.
 expect_first() {
   "$catalog" "$here/words.txt" "$here/latin.txt" "$1" > "$scratch/printed"
@@ -230,6 +242,36 @@ test_latin_table_spells_every_letter() {
   for letter in а б в г д е ё ж з и й к л м н о ө п р с т у ү ф х ц ч ш щ ъ ы ь э ю я; do
     LC_ALL=C grep -q "^[a-z]* $letter [0-9]*$" "$here/latin.txt" || { echo "latin.txt can't spell $letter"; exit 1; }
   done
+}
+
+test_case_is_only_folded_by_the_table() {
+  expect_words "$here/words.txt" "$here/keyboard.txt" Ном НОМ <<END
+Ном
+  ном (10)
+НОМ
+  nothing is near
+END
+
+  { cat "$here/keyboard.txt"; printf 'Н н 0\nО о 0\nМ м 0\n'; } > "$scratch/table"
+  expect_words "$here/words.txt" "$scratch/table" НОМ <<END
+НОМ
+  ном (0)
+  нам (10)
+  нум (10)
+END
+}
+
+test_bad_arguments() {
+  expect_failure 2 'usage: catalog WORDS TABLE QUERY...' "$here/words.txt" "$here/keyboard.txt" < /dev/null
+  expect_failure 1 'absent.txt: No such file or directory' absent.txt "$here/keyboard.txt" ном < /dev/null
+  expect_failure 1 '.: Is a directory' . "$here/keyboard.txt" ном < /dev/null
+}
+
+test_bad_query_stops_the_later_ones() {
+  expect_failure 1 "The query isn't UTF-8." "$here/words.txt" "$here/keyboard.txt" цэцэг "$(printf '\355')" багш <<END
+цэцэг
+  цэцэг (0)
+END
 }
 
 test_bad_query() {
