@@ -116,16 +116,12 @@ pub fn closest(
     word = ask(key, seek) else break
     spec earlier = shortlist
     weighed = trail.move_to(prices, word, shortlist.limit())
-
-    // The trail can't tell a cost that's over the limit, and the query gets in even then.
-    cost = if word == query { 0 } else { weighed }
-    shortlist.offer(word, cost)
-    proof offer_is_fair(prices, query, earlier, shortlist, word, cost)
+    shortlist.offer(word, weighed)
+    proof offer_is_fair(prices, query, earlier, shortlist, word, earlier.true_cost(word, weighed))
     proof limit_may_fall(trail, prices, word, earlier.limit(), shortlist.limit())
 
-    // The leap only passes words that are over the limit, and those deserve no place. Once the list
-    // is full of words that cost 0, all are over it, but the query itself can still get in.
-    next = if shortlist.limit() < 0 and count > 0 and word < query {
+    // Go on to the next word that could get in.
+    next = if shortlist.waits_only_for_query(word) {
       some(copy query)
     } else {
       trail.leap(prices, word, shortlist.limit())

@@ -1,10 +1,14 @@
 // Keeps the closest few of the words that a search has seen.
+//
+// This is also where the rule for an exact match is kept: the query costs 0 and wins every tie. So
+// it gets into any list that has a place at all, even one that's full of other words that cost 0.
 
 import ./distance { Limit }
 
 part proofs/shortlist
 
-// A match is exact if its word is the query.
+// A match is exact if its word is the query. It records that because `is_worse`, which breaks the
+// ties, is only given two matches.
 pub data Match { word: List<Char>, cost: u32, is_exact: Bool }
 
 // The worst match is at the top of the heap, ready to be replaced.
@@ -78,15 +82,28 @@ pub fn Shortlist.limit(self) -> Limit {
   Int(worst.cost) - 1
 }
 
-// Whether the next word gets in. The query costs 0 and wins every tie, so it only needs a place.
+// Whether the next word gets in. The query only needs a place.
 pub fn Shortlist.admits(self, word: [Char], cost: Int) -> Bool {
   cost <= @limit() or (word == @query and @capacity > 0)
 }
 
+// Whether the query is still to come after this word, and is the only one that could get in.
+pub fn Shortlist.waits_only_for_query(self, passed: [Char]) -> Bool {
+  @limit() < 0 and @admits(@query, 0) and passed < @query
+}
+
+// What a word costs, given what it was weighed at. Weighing can't tell a cost that's over the
+// limit, which even the query's may be.
+pub fn Shortlist.true_cost(self, word: [Char], weighed: Size) -> Size {
+  if word == @query { 0 } else { weighed }
+}
+
 // Keeps a word if it's among the closest so far. It has to come after those already offered.
-pub fn Shortlist.offer(edit self, word: [Char], cost: Size) {
+pub fn Shortlist.offer(edit self, word: [Char], weighed: Size) {
   proved require every found in @matches() { found.word < word }
-  proved require if word == @query { cost == 0 }
+
+  spec cost = (old self).true_cost(word, weighed)
+
   claim every found in @matches() { found.word <= word }
   claim @limit() <= (old self).limit()
   claim (any found in @matches() { found.word == word }) == (old self).admits(word, cost)
@@ -97,9 +114,9 @@ pub fn Shortlist.offer(edit self, word: [Char], cost: Size) {
   }
 
   proof top_is_worst(@kept.items())
-  if not @admits(word, cost) { return }
+  if not @admits(word, weighed) { return }
 
-  found = Match { word, cost: u32(cost), is_exact: word == @query }
+  found = Match { word, cost: u32(@true_cost(word, weighed)), is_exact: word == @query }
   if @kept.size < @capacity {
     proof worse_is_an_order(@kept.items() + [found])
     @kept.push(found, is_worse)

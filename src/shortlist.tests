@@ -36,4 +36,16 @@ test "the query takes the first place from words that cost 0 too" {
   expect shortlist.best_first().map(found => found.word) == [['в'], ['а']]
 }
 
+test "a list that's full of words that cost 0 waits for the query, however that's weighed" {
+  var shortlist = Shortlist.new(['в'], 20, 1)
+  shortlist.offer(['а'], 1)
+  expect not shortlist.waits_only_for_query(['а'])
+  shortlist.offer(['б'], 0)
+  expect shortlist.waits_only_for_query(['б'])
+  shortlist.offer(['в'], 1 << 32)
+  expect shortlist.best_first() == [Match { word: ['в'], cost: 0, is_exact: true }]
+  expect not shortlist.waits_only_for_query(['в'])
+}
+
+expect not Shortlist.new(['я'], 20, 0).waits_only_for_query(['а'])
 expect Shortlist.new(['я'], 20, 0).limit() == -1
