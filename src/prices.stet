@@ -119,6 +119,10 @@ spec fn Prices.lists_exactly(self, entries: [Entry]) -> Bool {
     }
 }
 
+spec fn Prices.is_made_from(self, entries: [Entry]) -> Bool {
+  is_sound(entries) and @lists_exactly(entries)
+}
+
 spec fn Costs.are_sound(self) -> Bool { @insertion > 0 and @deletion > 0 and @replacement > 0 }
 
 spec fn Prices.charges(self, costs: Costs) -> Bool {
@@ -152,11 +156,9 @@ export fn Prices.from_entries(costs: Costs, entries: [Entry]) -> Prices fails Pr
 
   var prices = Prices.ordinary(costs)
   for at, entry in entries {
-    invariant is_sound(entries[..at]) and prices.lists_exactly(entries[..at])
+    invariant prices.is_made_from(entries[..at])
 
-    spec earlier = prices
     prices.add(at, entry)
-    proof table_grows(earlier, prices, entries, at)
   }
 
   prices
@@ -175,14 +177,14 @@ export fn Prices.new(costs: Costs, entries: [Substitution]) -> Prices fails Pric
 
   claim if fails error { error.describes(costs, as_entries(entries)) }
 
+  // This has a loop of its own because an Entry only borrows its sides. To call `from_entries`, it
+  // would have to build one list of the sides and another of the entries, which takes a tenth
+  // longer for a large table, and half as long again for a small one.
   var prices = Prices.ordinary(costs)
   for at, one in entries {
-    invariant is_sound(as_entries(entries)[..at])
-      and prices.lists_exactly(as_entries(entries)[..at])
+    invariant prices.is_made_from(as_entries(entries)[..at])
 
-    spec earlier = prices
     prices.add(at, Entry { typed: [one.typed], meant: [one.meant], cost: one.cost })
-    proof table_grows(earlier, prices, as_entries(entries), at)
   }
 
   prices
@@ -207,6 +209,16 @@ fn Prices.ordinary(costs: Costs) -> Prices fails PricesError {
 inline fn Prices.add(edit self, at: Size, entry: Entry) fails PricesError {
   claim if succeeds { @adds(old self, entry) }
   claim if fails error { error.is_fault_of(old self, at, entry) }
+  claim every entries: List<Entry> {
+    if succeeds
+        and at < entries.size
+        and entries[at] == entry
+        and (old self).is_made_from(entries[..at]) {
+      @is_made_from(entries[..at + 1])
+    }
+  } by {
+    table_grows(old self, self, entries, at)
+  }
 
   if entry.typed.is_empty() or entry.meant.is_empty() { fail :empty_side(at) }
   if max(entry.typed.size, entry.meant.size) > longest_side { fail :long_side(at) }
