@@ -8,7 +8,7 @@ import ./distance {
   Limit, Row, agree, applies, are_rows_for, cost_by, distance, is_reach, last_step, reach,
   same_ending_is_free,
 }
-import ./prices { Prices, Respelling }
+import ./prices { LongerEntry, Prices }
 
 part proofs/dead_ends
 
@@ -32,7 +32,7 @@ pub spec fn can_respell(
 ) -> Bool {
   opaque
   any column in 1..query.size + 1 {
-    any one in prices.respellings_ending(query[column - 1]) {
+    any one in prices.longer_entries_ending(query[column - 1]) {
       can_write(one, column, prices, query, prefix, letter, limit)
     }
   }
@@ -40,7 +40,7 @@ pub spec fn can_respell(
 
 // From this column, the entry can put `letter` after `prefix`.
 pub spec fn can_write(
-  one: Respelling,
+  one: LongerEntry,
   column: Int,
   prices: Prices,
   query: [Char],
@@ -57,7 +57,7 @@ pub spec fn can_write(
 // A longer entry's typed letters end at `column`, `prefix` ends with the first `done` of its meant
 // letters, and it's within the limit to have used it there. No word has a zero.
 pub spec fn is_under_way(
-  one: Respelling,
+  one: LongerEntry,
   column: Int,
   done: Int,
   prices: Prices,
@@ -104,7 +104,7 @@ pub inline fn next_letter(
   single = next_single(row, prices, query, passed, limit)
 
   // This is only for speed. A table with no longer entries needn't pay for a lookup in each column.
-  respelled = if prices.respellings.is_empty() {
+  respelled = if prices.longer_entries.is_empty() {
     none
   } else {
     next_respelled(rows, prices, query, prefix, passed, limit)
@@ -154,7 +154,7 @@ fn next_respelled(
     }
 
     spec earlier = lowest
-    options = prices.respellings_ending(query[column - 1])
+    options = prices.longer_entries_ending(query[column - 1])
     for at, one in options {
       invariant if lowest is some(letter) {
         letter > passed and can_respell(prices, query, prefix, letter, limit)
@@ -186,7 +186,7 @@ fn next_respelled(
 // Returns the lowest letter above `passed` that one entry can put after `prefix`, whether it starts
 // there or is already under way. Its typed letters have to end at `column`.
 fn next_written(
-  one: Respelling,
+  one: LongerEntry,
   column: Size,
   rows: [Row],
   prices: Prices,

@@ -6,7 +6,7 @@
 // ways to line it up with the word. A longer entry of the teacher's jumps across the table, so a
 // row depends on as many as four of those above it.
 
-import ./prices { Prices, Respelling, longest_side }
+import ./prices { LongerEntry, Prices, longest_side }
 
 part proofs/distance
 
@@ -33,11 +33,11 @@ pub spec fn distance(prices: Prices, query: [Char], word: [Char]) -> Int {
   by_typing =
     distance(prices, query[..typed], word[..meant]) + prices.of_typing(query[typed], word[meant])
   ordinary = min(by_typing, min(by_inserting, by_deleting))
-  least_with(prices.respellings_ending(query[typed]), prices, query, word, ordinary)
+  least_with(prices.longer_entries_ending(query[typed]), prices, query, word, ordinary)
 }
 
 // Whether a longer entry can be the last step in turning `query` into `word`.
-spec fn can_end(one: Respelling, query: [Char], word: [Char]) -> Bool {
+spec fn can_end(one: LongerEntry, query: [Char], word: [Char]) -> Bool {
   one.typed.size <= query.size
     and one.meant.size <= word.size
     and query[query.size - one.typed.size..] == one.typed
@@ -46,7 +46,7 @@ spec fn can_end(one: Respelling, query: [Char], word: [Char]) -> Bool {
 
 // The least of `ordinary`, and of the cost with each of these entries as the last step.
 spec fn least_with(
-  options: [Respelling],
+  options: [LongerEntry],
   prices: Prices,
   query: [Char],
   word: [Char],
@@ -201,11 +201,11 @@ inline fn cell_after(
   }
 
   // This is only for speed. A table with no longer entries needn't pay for a lookup in each cell.
-  if prices.respellings.is_empty() { return cost }
+  if prices.longer_entries.is_empty() { return cost }
 
   spec ordinary = cost
   spec here = distance(prices, query[..column], prefix)
-  options = prices.respellings_ending(typed)
+  options = prices.longer_entries_ending(typed)
   for at, one in options {
     invariant 0 <= cost <= ordinary and (cost > limit or cost >= here)
     invariant every done in options[..at] {
@@ -225,7 +225,7 @@ pub spec fn is_reach(rows: [Row], prices: Prices, first: Int, last: Int) -> Bool
   rows.size > 0
     and 0 <= first <= rows[rows.size - 1].first
     and rows[rows.size - 1].first + rows[rows.size - 1].cells.size <= last
-    and (prices.respellings.is_empty()
+    and (prices.longer_entries.is_empty()
       or every depth in max(0, rows.size - longest_side)..rows.size {
         rows[depth].leads_within(first, last)
       })
@@ -245,7 +245,7 @@ pub fn reach(rows: [Row], prices: Prices) -> (Size, Int) {
 
   // Only a longer entry can come from an earlier row, or cross several columns. Without any, a
   // wider reach would just add cells that are over the limit.
-  if prices.respellings.is_empty() { return (first, last) }
+  if prices.longer_entries.is_empty() { return (first, last) }
 
   start = max(0, rows.size - longest_side)
   for depth in start..rows.size {
@@ -259,7 +259,13 @@ pub fn reach(rows: [Row], prices: Prices) -> (Size, Int) {
 }
 
 // A longer entry's two sides end at this column of the query and this depth in the word.
-pub spec fn applies(one: Respelling, query: [Char], word: [Char], column: Int, depth: Int) -> Bool {
+pub spec fn applies(
+  one: LongerEntry,
+  query: [Char],
+  word: [Char],
+  column: Int,
+  depth: Int,
+) -> Bool {
   one.typed.size <= column <= query.size
     and one.meant.size <= depth <= word.size
     and query[column - one.typed.size..column] == one.typed
@@ -269,7 +275,7 @@ pub spec fn applies(one: Respelling, query: [Char], word: [Char], column: Int, d
 // Returns the cost of a cell if a longer entry is the last step to it. That's over every limit if
 // the entry doesn't apply there.
 pub fn cost_ending_with(
-  one: Respelling,
+  one: LongerEntry,
   rows: [Row],
   query: [Char],
   word: [Char],

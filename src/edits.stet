@@ -3,14 +3,14 @@
 import ./distance as cost_table {
   applies, explains, Row, agree, are_rows_for, cost_ending_with, distance,
 }
-import ./prices { Prices, Respelling }
+import ./prices { LongerEntry, Prices }
 
 part proofs/edits
 
 // One letter typed for another.
 pub data Mistype { typed: Char, meant: Char }
 
-// All the letters that were typed, and all that were meant, in a longer entry of the table.
+// The two sides of the `Entry` that a `respelled` edit used. These letters are the edit's own copy.
 pub data Spelling { typed: List<Char>, meant: List<Char> }
 
 pub type Change =
@@ -57,7 +57,7 @@ spec fn Edit.is_true(self, prices: Prices, query: [Char]) -> Bool {
       and (@change is :substituted(_)) == (prices.listed(pair.typed, pair.meant) is not none)
     :respelled(spelling) => spelling.typed == query[@at..@end()]
       and spelling.typed.size > 0
-      and any one in prices.respellings_ending(query[@end() - 1]) {
+      and any one in prices.longer_entries_ending(query[@end() - 1]) {
         one.typed == spelling.typed and one.meant == spelling.meant and one.price == @cost
       }
   }
@@ -123,19 +123,19 @@ pub fn edits_between(prices: Prices, query: [Char], word: [Char], cost: u32) -> 
         continue
       }
 
-      options = prices.respellings_ending(typed)
+      options = prices.longer_entries_ending(typed)
       if options.first_where(one => here == cost_ending_with(one, rows, query, word, column, depth))
           is some(one) {
-        proof respelling_explains(one, prices, query, word, rows, column, depth, cost)
+        proof longer_entry_explains(one, prices, query, word, rows, column, depth, cost)
         column -= one.typed.size
         depth -= one.meant.size
-        edits.push(respelling(column, one))
+        edits.push(respelled_edit(column, one))
         proof step_back(prices, query, word, edits.reversed(), later, depth)
         continue
       }
 
       prove every one in options { not explains(one, prices, query, word, column, depth) } by {
-        respelling_explains(one, prices, query, word, rows, column, depth, cost)
+        longer_entry_explains(one, prices, query, word, rows, column, depth, cost)
       }
     }
 
@@ -174,7 +174,7 @@ fn replacement(prices: Prices, at: Size, mistype: Mistype) -> Edit {
   }
 }
 
-fn respelling(at: Size, one: Respelling) -> Edit {
+fn respelled_edit(at: Size, one: LongerEntry) -> Edit {
   change = Change.respelled(Spelling { typed: one.typed, meant: one.meant })
   Edit { at, change, cost: u32(one.price) }
 }

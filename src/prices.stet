@@ -1,4 +1,11 @@
 // What each edit costs: three ordinary prices, and a teacher's table.
+//
+// A caller gives each line of the table as an `Entry`, which borrows its sides and hasn't been
+// checked. `Prices` keeps it in one of two ways, and each has its own kind of edit:
+// - One letter for one is a substitution, and its edit is `substituted`. A caller that has only
+//   these may give each as a `Substitution`.
+// - Any other is a `LongerEntry`. To use one is to respell, so its edit is `respelled`, and gives
+//   the caller a copy of the two sides as a `Spelling`.
 
 part proofs/prices
 
@@ -35,8 +42,8 @@ pub const longest_side = 4
 
 pub type Side = List<Char> where 1 <= it.size <= longest_side
 
-// A longer entry, once it has been checked. It has more than one letter on at least one side.
-pub data Respelling { typed: Side, meant: Side, price: Price }
+// An `Entry` with more than one letter on at least one side, once it has been checked.
+pub data LongerEntry { typed: Side, meant: Side, price: Price }
 
 // Checked prices, which any number of searches can share.
 pub type Prices {
@@ -47,7 +54,7 @@ pub type Prices {
   // meant.
   pub readonly substitutions: Map<Char, Map<Char, Price>>,
   // The longer entries, by the last letter that was typed.
-  pub readonly respellings: Map<Char, List<Respelling>>,
+  pub readonly longer_entries: Map<Char, List<LongerEntry>>,
   // Typing one letter for another never costs less than this.
   pub readonly least_mistype: Price,
 }
@@ -85,17 +92,19 @@ spec fn is_sound(entries: [Entry]) -> Bool {
 
 spec fn Entry.is_longer(self) -> Bool { @typed.size > 1 or @meant.size > 1 }
 
-spec fn Entry.gives(self, respelling: Respelling) -> Bool {
+spec fn Entry.gives(self, longer: LongerEntry) -> Bool {
   @is_longer()
-    and @typed == numbers_of(respelling.typed)
-    and @meant == numbers_of(respelling.meant)
-    and @cost == respelling.price
+    and @typed == numbers_of(longer.typed)
+    and @meant == numbers_of(longer.meant)
+    and @cost == longer.price
 }
 
 spec fn Prices.lists(self, entry: Entry) -> Bool {
   entry.is_sound()
     and if entry.is_longer() {
-      any one in @respellings_ending(Char(entry.typed[entry.typed.size - 1])) { entry.gives(one) }
+      any one in @longer_entries_ending(Char(entry.typed[entry.typed.size - 1])) {
+        entry.gives(one)
+      }
     } else {
       @listed(Char(entry.typed[0]), Char(entry.meant[0])) is some(price) and price == entry.cost
     }
@@ -113,7 +122,7 @@ spec fn Prices.lists_exactly(self, entries: [Entry]) -> Bool {
       }
     })
     and every last: Char {
-      every one in @respellings_ending(last) {
+      every one in @longer_entries_ending(last) {
         one.typed.last() == last and any entry in entries { entry.gives(one) }
       }
     }
@@ -200,7 +209,7 @@ fn Prices.ordinary(costs: Costs) -> Prices fails PricesError {
     deletion,
     replacement,
     substitutions: Map(),
-    respellings: Map(),
+    longer_entries: Map(),
     least_mistype: replacement,
   }
 }
@@ -233,7 +242,7 @@ inline fn Prices.add(edit self, at: Size, entry: Entry) fails PricesError {
     meant = entry.meant.map(number => Char(number))
     proof letters_keep_their_numbers(entry.typed, typed)
     proof letters_keep_their_numbers(entry.meant, meant)
-    @add_respelling(Respelling { typed, meant, price })
+    @add_longer_entry(LongerEntry { typed, meant, price })
   }
 
   if listed_price != price { fail :conflict(at) }
@@ -247,35 +256,35 @@ fn Prices.add_substitution(edit self, typed: Char, meant: Char, price: Price) ->
   @substitutions.get_or_insert(typed, Map()).get_or_insert(meant, price)
 }
 
-fn Prices.add_respelling(edit self, new: Respelling) -> Price {
+fn Prices.add_longer_entry(edit self, new: LongerEntry) -> Price {
   spec key = new.typed[new.typed.size - 1]
-  spec before = (old self).respellings_ending(key)
+  spec before = (old self).longer_entries_ending(key)
 
-  claim identical(self, Prices { ..old self, respellings: @respellings })
+  claim identical(self, Prices { ..old self, longer_entries: @longer_entries })
   claim every other: Char {
-    other == key or @respellings_ending(other) == (old self).respellings_ending(other)
+    other == key or @longer_entries_ending(other) == (old self).longer_entries_ending(other)
   }
 
   claim if any one in before { one.typed == new.typed and one.meant == new.meant } {
-    @respellings_ending(key) == before and any one in before {
+    @longer_entries_ending(key) == before and any one in before {
       one.typed == new.typed and one.meant == new.meant and one.price == result
     }
   } else {
-    @respellings_ending(key) == before + [new] and result == new.price
+    @longer_entries_ending(key) == before + [new] and result == new.price
   }
 
   last = new.typed[new.typed.size - 1]
-  for one in @respellings_ending(last) {
+  for one in @longer_entries_ending(last) {
     if one.typed == new.typed and one.meant == new.meant { return one.price }
   }
 
-  @respellings.get_or_insert(last, []).push(new)
+  @longer_entries.get_or_insert(last, []).push(new)
   new.price
 }
 
 // Returns the longer entries whose typed side ends with this letter.
-pub fn Prices.respellings_ending(self, letter: Char) -> [Respelling] {
-  @respellings.get(letter) else return []
+pub fn Prices.longer_entries_ending(self, letter: Char) -> [LongerEntry] {
+  @longer_entries.get(letter) else return []
 }
 
 // Returns the teacher's price for a substitution, if the table has it.

@@ -122,13 +122,13 @@ test "a number that isn't a letter is refused anywhere in a side" {
 }
 
 test "a side may have four letters, or several meanings, and an entry may be repeated" {
-  expect after_kh_comes("shch", "щ", 1).respellings_ending('h').size == 2
-  expect after_kh_comes("kh", "к", 3).respellings_ending('h').map(one => one.price) == [1, 3]
-  expect after_kh_comes("kh", "х", 1).respellings_ending('h')
-    == [Respelling { typed: ['k', 'h'], meant: ['х'], price: 1 }]
+  expect after_kh_comes("shch", "щ", 1).longer_entries_ending('h').size == 2
+  expect after_kh_comes("kh", "к", 3).longer_entries_ending('h').map(one => one.price) == [1, 3]
+  expect after_kh_comes("kh", "х", 1).longer_entries_ending('h')
+    == [LongerEntry { typed: ['k', 'h'], meant: ['х'], price: 1 }]
 }
 
 test "among longer entries, one of one letter for one still replaces the ordinary price" {
   prices = after_kh_comes("h", "х", 15)
-  expect prices.of_typing('h', 'х') == 15 and prices.respellings_ending('h').size == 1
+  expect prices.of_typing('h', 'х') == 15 and prices.longer_entries_ending('h').size == 1
 }

@@ -10,14 +10,14 @@ spec fn is_closed_at(
   limit: Int,
 ) -> Bool {
   if 0 < column <= query.size {
-    every one in prices.respellings_ending(query[column - 1]) {
+    every one in prices.longer_entries_ending(query[column - 1]) {
       not can_write(one, column, prices, query, prefix, letter, limit)
     }
   }
 }
 
 proof fn under_way_is_in_reach(
-  one: Respelling,
+  one: LongerEntry,
   column: Int,
   done: Int,
   rows: [Row],
@@ -30,7 +30,7 @@ proof fn under_way_is_in_reach(
 ) {
   require are_rows_for(rows, prices, query, prefix, limit), is_reach(rows, prices, first, last)
   require is_under_way(one, column, done, prices, query, prefix, limit), done < one.meant.size
-  require not prices.respellings.is_empty()
+  require not prices.longer_entries.is_empty()
   claim first < column <= last
 
   row = rows[prefix.size - done]
@@ -59,7 +59,7 @@ proof fn only_reach_respells(
   claim not can_respell(prices, query, prefix, letter, limit)
 
   prove every column in 1..query.size + 1 {
-    every one in prices.respellings_ending(query[column - 1]) {
+    every one in prices.longer_entries_ending(query[column - 1]) {
       every done in 0..one.meant.size {
         if is_under_way(one, column, done, prices, query, prefix, limit) { first < column <= last }
       }
@@ -71,7 +71,7 @@ proof fn only_reach_respells(
 
 // An entry that ends with a word's last letter, within the limit, could put that letter there.
 proof fn ending_is_written(
-  one: Respelling,
+  one: LongerEntry,
   prices: Prices,
   query: [Char],
   prefix: [Char],
@@ -113,7 +113,7 @@ proof fn ruled_out_is_dead_end(
   word = prefix + [letter]
   if end > 0 {
     ruled_out_is_dead_end(prices, query, prefix, letter, end - 1, limit)
-    prove every one in prices.respellings_ending(query[end - 1]) {
+    prove every one in prices.longer_entries_ending(query[end - 1]) {
       if applies(one, query, word, end, word.size) {
         cost_by(one, prices, query, word, end, word.size) > limit
       }
@@ -180,7 +180,7 @@ pub spec fn can_match_by(
 }
 
 proof fn finishing_can_match(
-  one: Respelling,
+  one: LongerEntry,
   column: Int,
   done: Int,
   prices: Prices,
@@ -189,7 +189,7 @@ proof fn finishing_can_match(
   limit: Int,
 ) {
   require is_under_way(one, column, done, prices, query, prefix, limit), done < one.meant.size
-  require prices.respellings_ending(query[column - 1]).has(one)
+  require prices.longer_entries_ending(query[column - 1]).has(one)
   claim can_match_by(prices, query, prefix + [one.meant[done]], one.meant[done + 1..], limit)
 
   stem = prefix + [one.meant[done]] + one.meant[done + 1..]
@@ -202,7 +202,7 @@ proof fn finishing_can_match(
 pub proof fn no_dead_end_can_match(prices: Prices, query: [Char], prefix: [Char], limit: Int) {
   require not is_dead_end(prices, query, prefix, limit)
   claim can_match_by(prices, query, prefix, [], limit) or any column in 1..query.size + 1 {
-    any one in prices.respellings_ending(query[column - 1]) {
+    any one in prices.longer_entries_ending(query[column - 1]) {
       any done in 0..one.meant.size {
         can_match_by(prices, query, prefix, one.meant[done + 1..], limit)
       }
@@ -220,7 +220,7 @@ pub proof fn no_dead_end_can_match(prices: Prices, query: [Char], prefix: [Char]
   if prefix.last() is some(letter) {
     before = prefix[..prefix.size - 1]
     prove every column in 1..query.size + 1 {
-      every one in prices.respellings_ending(query[column - 1]) {
+      every one in prices.longer_entries_ending(query[column - 1]) {
         every done in 0..one.meant.size {
           if one.meant[done] == letter
               and is_under_way(one, column, done, prices, query, before, limit) {
@@ -236,7 +236,7 @@ pub proof fn no_dead_end_can_match(prices: Prices, query: [Char], prefix: [Char]
 
 // An entry that's partway through a prefix wrote its last letter.
 proof fn under_way_wrote_last(
-  one: Respelling,
+  one: LongerEntry,
   column: Int,
   done: Int,
   prices: Prices,
@@ -268,7 +268,7 @@ proof fn dead_end_stays_dead(
 
   // No entry can go on from a dead end, since one that was under way would have kept it alive.
   prove every column in 1..query.size + 1 {
-    every one in prices.respellings_ending(query[column - 1]) {
+    every one in prices.longer_entries_ending(query[column - 1]) {
       every done in 0..one.meant.size {
         not is_under_way(one, column, done, prices, query, prefix, limit)
       }

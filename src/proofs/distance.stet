@@ -2,7 +2,7 @@ part of distance
 
 // The cost of a cell, if this entry is the last step to it.
 pub spec fn cost_by(
-  one: Respelling,
+  one: LongerEntry,
   prices: Prices,
   query: [Char],
   word: [Char],
@@ -15,7 +15,7 @@ pub spec fn cost_by(
 
 // This entry is the last step of a cheapest way to a cell.
 pub spec fn explains(
-  one: Respelling,
+  one: LongerEntry,
   prices: Prices,
   query: [Char],
   word: [Char],
@@ -28,7 +28,7 @@ pub spec fn explains(
 }
 
 proof fn least_with_is_least(
-  options: [Respelling],
+  options: [LongerEntry],
   prices: Prices,
   query: [Char],
   word: [Char],
@@ -94,7 +94,7 @@ pub proof fn last_step(prices: Prices, query: [Char], word: [Char], column: Int,
 
   claim here <= ordinary
   claim if column > 0 {
-    every one in prices.respellings_ending(query[column - 1]) {
+    every one in prices.longer_entries_ending(query[column - 1]) {
       if applies(one, query, word, column, depth) {
         here <= cost_by(one, prices, query, word, column, depth)
       }
@@ -102,12 +102,12 @@ pub proof fn last_step(prices: Prices, query: [Char], word: [Char], column: Int,
   }
 
   claim here == ordinary
-    or (column > 0 and any one in prices.respellings_ending(query[column - 1]) {
+    or (column > 0 and any one in prices.longer_entries_ending(query[column - 1]) {
       explains(one, prices, query, word, column, depth)
     })
 
   if column > 0 and depth > 0 {
-    options = prices.respellings_ending(query[column - 1])
+    options = prices.longer_entries_ending(query[column - 1])
     least_with_is_least(options, prices, query, word, column, depth, ordinary)
   }
 }
@@ -133,8 +133,8 @@ proof fn cell_is_right(
   claim agree(rows[depth].cost(column), distance(prices, query[..column], prefix[..depth]), limit)
 }
 
-proof fn respelling_is_right(
-  one: Respelling,
+proof fn longer_entry_is_right(
+  one: LongerEntry,
   rows: [Row],
   prices: Prices,
   query: [Char],
@@ -174,12 +174,12 @@ proof fn only_deletions_are_left(
   last_step(prices, query, prefix, column, prefix.size)
   if column > 0 {
     cell_is_right(rows, prices, query, prefix, column - 1, prefix.size - 1, limit)
-    prove every one in prices.respellings_ending(query[column - 1]) {
+    prove every one in prices.longer_entries_ending(query[column - 1]) {
       if applies(one, query, prefix, column, prefix.size) {
         cost_by(one, prices, query, prefix, column, prefix.size) > limit
       }
     } by {
-      respelling_is_right(one, rows, prices, query, prefix, column, prefix.size, limit)
+      longer_entry_is_right(one, rows, prices, query, prefix, column, prefix.size, limit)
     }
   }
 }

@@ -32,8 +32,8 @@ proof fn neighbors_are_right(
 }
 
 // The rows tell whether a longer entry is the last step of a cheapest way to a cell.
-proof fn respelling_explains(
-  one: Respelling,
+proof fn longer_entry_explains(
+  one: LongerEntry,
   prices: Prices,
   query: [Char],
   word: [Char],

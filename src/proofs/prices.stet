@@ -10,7 +10,7 @@ proof fn letters_keep_their_numbers(numbers: [u32], letters: [Char]) {
 spec fn Prices.contradicts(self, entry: Entry) -> Bool {
   entry.is_sound()
     and if entry.is_longer() {
-      any one in @respellings_ending(Char(entry.typed[entry.typed.size - 1])) {
+      any one in @longer_entries_ending(Char(entry.typed[entry.typed.size - 1])) {
         entry.typed == numbers_of(one.typed)
           and entry.meant == numbers_of(one.meant)
           and entry.cost != one.price
@@ -48,11 +48,12 @@ spec fn Prices.adds(self, earlier: Prices, entry: Entry) -> Bool {
       }
     })
     and (every last: Char {
-      every one in earlier.respellings_ending(last) { @respellings_ending(last).has(one) }
+      every one in earlier.longer_entries_ending(last) { @longer_entries_ending(last).has(one) }
     })
     and every last: Char {
-      every one in @respellings_ending(last) {
-        earlier.respellings_ending(last).has(one) or (one.typed.last() == last and entry.gives(one))
+      every one in @longer_entries_ending(last) {
+        earlier.longer_entries_ending(last).has(one)
+          or (one.typed.last() == last and entry.gives(one))
       }
     }
 }
