@@ -15,10 +15,19 @@ fi
 
 cc -O2 -c dist/c/nearword_rt.c -o dist/nearword_rt.o
 
+# Takes a program's name, and its folder if that isn't hosts/c.
 compile() {
-  cc -O2 -Wall -Wextra -Werror -iquote dist/c "hosts/c/$1.c" dist/nearword_rt.o dist/c/libnearword.a \
+  cc -O2 -Wall -Wextra -Werror -iquote dist/c "${2:-hosts/c}/$1.c" dist/nearword_rt.o dist/c/libnearword.a \
     -pthread -o "dist/$1"
 }
+
+# Prints README's first block in this language.
+readme_block() { awk -v start="\`\`\`$1" 'inside && /^```/ { exit } inside; $0 == start { inside = 1 }' README.md; }
+
+readme_block c > dist/example.c
+compile example dist
+dist/example > dist/example.txt
+readme_block text | diff -u - dist/example.txt
 
 compile catalog
 sh hosts/c/test_catalog.sh dist/catalog
