@@ -117,7 +117,7 @@ pub fn closest(
     spec earlier = shortlist
     weighed = trail.move_to(prices, word, shortlist.limit())
     shortlist.offer(word, weighed)
-    proof offer_is_fair(prices, query, earlier, shortlist, word, earlier.true_cost(word, weighed))
+    proof offer_is_fair(prices, query, earlier, shortlist, word, weighed)
     proof limit_may_fall(trail, prices, word, earlier.limit(), shortlist.limit())
 
     // Go on to the next word that could get in.

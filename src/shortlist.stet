@@ -92,17 +92,13 @@ pub fn Shortlist.waits_only_for_query(self, passed: [Char]) -> Bool {
   @limit() < 0 and @admits(@query, 0) and passed < @query
 }
 
-// What a word costs, given what it was weighed at. Weighing can't tell a cost that's over the
-// limit, which even the query's may be.
-pub fn Shortlist.true_cost(self, word: [Char], weighed: Size) -> Size {
-  if word == @query { 0 } else { weighed }
-}
-
 // Keeps a word if it's among the closest so far. It has to come after those already offered.
+// Weighing can't tell a cost that's over the limit, which even the query's may be, so the query
+// costs 0 whatever it was weighed at.
 pub fn Shortlist.offer(edit self, word: [Char], weighed: Size) {
   proved require every found in @matches() { found.word < word }
 
-  spec cost = (old self).true_cost(word, weighed)
+  spec cost = if word == (old @query) { 0 } else { weighed }
 
   claim every found in @matches() { found.word <= word }
   claim @limit() <= (old self).limit()
@@ -116,7 +112,8 @@ pub fn Shortlist.offer(edit self, word: [Char], weighed: Size) {
   proof top_is_worst(@kept.items())
   if not @admits(word, weighed) { return }
 
-  found = Match { word, cost: u32(@true_cost(word, weighed)), is_exact: word == @query }
+  is_exact = word == @query
+  found = Match { word, cost: if is_exact { 0 } else { u32(weighed) }, is_exact }
   if @kept.size < @capacity {
     proof worse_is_an_order(@kept.items() + [found])
     @kept.push(found, is_worse)

@@ -12,11 +12,12 @@ proof fn offer_is_fair(
   earlier: Shortlist,
   later: Shortlist,
   word: [Char],
-  cost: Int,
+  weighed: Int,
 ) {
-  require later.improves_on(earlier), later.is_fair_to(word, cost)
-  require earlier.query == query, agree(cost, distance(prices, query, word), earlier.limit())
-  require if word == query { cost == distance(prices, query, word) }
+  require later.improves_on(earlier),
+    later.is_fair_to(word, if word == query { 0 } else { weighed })
+  require earlier.query == query, agree(weighed, distance(prices, query, word), earlier.limit())
+  require distance(prices, query, query) == 0
   require every found in earlier.matches() { found.word < word }
   claim every other: Text {
     if is_settled(prices, query, earlier, other) or letters_of(other) == word {
