@@ -234,28 +234,6 @@ pub proof fn no_dead_end_can_match(prices: Prices, query: [Char], prefix: [Char]
   }
 }
 
-// An entry that's partway through a prefix wrote its last letter.
-proof fn under_way_wrote_last(
-  one: LongerEntry,
-  column: Int,
-  done: Int,
-  prices: Prices,
-  query: [Char],
-  prefix: [Char],
-  limit: Int,
-) {
-  require is_under_way(one, column, done, prices, query, prefix, limit), done > 0
-  claim can_write(
-    one,
-    column,
-    prices,
-    query,
-    prefix[..prefix.size - 1],
-    prefix[prefix.size - 1],
-    limit,
-  )
-}
-
 proof fn dead_end_stays_dead(
   prices: Prices,
   query: [Char],
@@ -272,10 +250,6 @@ proof fn dead_end_stays_dead(
       every done in 0..one.meant.size {
         not is_under_way(one, column, done, prices, query, prefix, limit)
       }
-    }
-  } by {
-    if done > 0 and is_under_way(one, column, done, prices, query, prefix, limit) {
-      under_way_wrote_last(one, column, done, prices, query, prefix, limit)
     }
   }
 
